@@ -6,6 +6,10 @@
 pub module
 
 import ./blending { Share, is_usable, max_magnitude }
+import ./scoring
+
+pub type Loss = scoring.Loss
+pub type Tally = scoring.Tally
 
 // What `open` gives back: the blend, and the number by which to score its round.
 pub data Forecast { round: Int, blend: F64 }
@@ -16,9 +20,16 @@ pub type Round { pub readonly predictions: Map<Text, F64>, pub readonly blend: F
   claim every _, value in @predictions { is_usable(value) }
   claim is_usable(@blend)
 
+// How the blend has fared, in all and against each member. The members are in the order that they
+// were first scored.
+pub data Report { rounds_scored: Int, blend_loss: F64, members: List<Member> }
+
+pub data Member { name: Text, tally: Tally }
+
 // Why a call was refused. A call that's refused changes nothing.
 pub type Refusal =
   | bad_prediction(Text)  // This holds the predictor's name.
+  | bad_truth
   | never_opened(Int)
   | already_closed(Int)
 
@@ -27,6 +38,7 @@ pub Refusal is Shown {
     range = "a number from {-max_magnitude} to {max_magnitude}"
     match self {
       :bad_prediction(name) => "the prediction from {name} isn't {range}"
+      :bad_truth => "the truth isn't {range}"
       :never_opened(round) => "round {round} was never opened"
       :already_closed(round) => "round {round} was already scored or discarded"
     }
@@ -34,11 +46,18 @@ pub Refusal is Shown {
 }
 
 // Rounds are numbered from 1, and a number is never used again.
-pub type Panel { rounds_opened: Int, pending: Map<Int, Round> }
+pub type Panel {
+  loss: Loss,
+  rounds_opened: Int = 0,
+  pending: Map<Int, Round> = Map(),
+  rounds_scored: Int = 0,
+  blend_loss: F64 = 0.0,
+  tallies: Map<Text, Tally> = Map(),
+}
   claim @rounds_opened >= 0
   claim every round, _ in @pending { 1 <= round <= @rounds_opened }
 
-pub fn Panel.new() -> Panel { Panel { rounds_opened: 0, pending: Map() } }
+pub fn Panel.new(loss: Loss = :squared) -> Panel { Panel { loss } }
 
 // Opens a round with a prediction from each predictor that has one, by name. A name that's left out
 // abstains, and a new name joins the panel. With no predictions, it opens nothing and returns none.
@@ -78,6 +97,46 @@ pub fn Panel.open(edit self, take predictions: Map<Text, F64>) -> Forecast? fail
   Forecast { round: @rounds_opened, blend }
 }
 
+// Reports the truth for an open round, and closes it. Each predictor that took part is charged for
+// what it predicted then.
+pub fn Panel.score(edit self, round: Int, truth: F64) fails Refusal {
+  spec before = old self
+
+  claim fails == (before.recorded(round) is none or not is_usable(truth))
+  claim if fails { identical(self, before) }
+  claim if succeeds {
+    @recorded(round) is none and @rounds_scored == before.rounds_scored + 1
+  }
+
+  claim every other: Int {
+    other == round or identical(@recorded(other), before.recorded(other))
+  }
+
+  claim @rounds_opened == before.rounds_opened and @loss == before.loss
+
+  claim if succeeds and before.recorded(round) is some(recorded) {
+    every name: Text {
+      if recorded.predictions.get(name) is some(value) {
+        identical(
+          @tally(name),
+          before.tally(name).with_round(@loss.of(value, truth), @loss.of(recorded.blend, truth)),
+        )
+      } else {
+        identical(@tally(name), before.tally(name))
+      }
+    }
+  }
+
+  if not is_usable(truth) { fail Refusal.bad_truth }
+  closed = @close(round)
+  blend_loss = @loss.of(closed.blend, truth)
+  @rounds_scored += 1
+  @blend_loss += blend_loss
+  for name, value in closed.predictions {
+    @tallies[name] = @tally(name).with_round(@loss.of(value, truth), blend_loss)
+  }
+}
+
 // Closes a round whose truth will never be known, without charging anyone.
 pub fn Panel.discard(edit self, round: Int) fails Refusal {
   claim fails == ((old self).recorded(round) is none)
@@ -102,3 +161,11 @@ pub fn Panel.recorded(self, round: Int) -> read Round? { @pending.get(round) }
 
 // Returns the numbers of the rounds that are waiting for their truth, oldest first.
 pub fn Panel.open_rounds(self) -> List<Int> { @pending.keys().sorted() }
+
+// Returns a predictor's totals, which are all zero until one of its rounds is scored.
+pub fn Panel.tally(self, name: Str) -> Tally { @tallies.get(name) else Tally {} }
+
+pub fn Panel.report(self) -> Report {
+  members = @tallies.map((name, tally) => Member { name, tally })
+  Report { rounds_scored: @rounds_scored, blend_loss: @blend_loss, members }
+}

@@ -1,4 +1,4 @@
-import ./helpers { offer }
+import ./helpers { offer, play }
 
 test "the first round is a plain average, and is recorded" {
   var panel = Panel.new()
@@ -36,12 +36,76 @@ test "a round that was never opened is told apart from a closed one" {
   var panel = Panel.new()
   _ = offer(edit panel, [("a", 1.0)])
   expect panel.discard(round) fails :never_opened(_)
+  expect panel.score(round, 1.0) fails :never_opened(_)
 }
 
 test "a refusal says what was wrong" {
   expect "{Refusal.bad_prediction("b")}"
     == "the prediction from b isn't a number from -1e+100 to 1e+100"
 
+  expect "{Refusal.bad_truth}" == "the truth isn't a number from -1e+100 to 1e+100"
   expect "{Refusal.never_opened(7)}" == "round 7 was never opened"
   expect "{Refusal.already_closed(7)}" == "round 7 was already scored or discarded"
+}
+
+test "scoring charges each predictor and the blend their loss" {
+  (loss, a, b, blend) = each((Loss.squared, 4.0, 64.0, 9.0), (Loss.absolute, 2.0, 8.0, 3.0))
+  var panel = Panel.new(loss)
+  _ = play(edit panel, [("a", 10.0), ("b", 20.0)], 12.0)
+  expect panel.tally("a") == Tally { rounds: 1, loss: a, blend_loss: blend }
+  expect panel.tally("b") == Tally { rounds: 1, loss: b, blend_loss: blend }
+  expect panel.tally("a").regret() == blend - a
+}
+
+test "the report compares each member with the blend on that member's own rounds" {
+  var panel = Panel.new()
+  _ = play(edit panel, [("a", 10.0), ("b", 20.0)], 12.0)
+  _ = play(edit panel, [("c", 5.0), ("b", 7.0)], 5.0)
+  report = panel.report()
+  expect report.rounds_scored == 2 and report.blend_loss == 10.0
+  expect report.members.map(member => (member.name, member.tally)) == [
+    ("a", Tally { rounds: 1, loss: 4.0, blend_loss: 9.0 }),
+    ("b", Tally { rounds: 2, loss: 68.0, blend_loss: 10.0 }),
+    ("c", Tally { rounds: 1, loss: 0.0, blend_loss: 1.0 }),
+  ]
+}
+
+test "a round is scored once" {
+  var panel = Panel.new()
+  round = offer(edit panel, [("a", 1.0)]).round
+  panel.score(round, 2.0)
+  before = panel
+  expect panel.score(round, 3.0) fails :already_closed(1)
+  expect panel.discard(round) fails :already_closed(1)
+  expect panel == before
+}
+
+test "a discarded round can't be scored, and leaves no trace in the report" {
+  var panel = Panel.new()
+  panel.discard(offer(edit panel, [("a", 1.0)]).round)
+  expect panel.score(1, 2.0) fails :already_closed(1)
+  expect panel.report() == Panel.new().report()
+}
+
+test "a bad truth leaves the round open for a good one" {
+  bad = each(F64.nan(), F64.infinity(), -1.1e100)
+  var panel = Panel.new()
+  round = offer(edit panel, [("a", 1.0)]).round
+  expect panel.score(round, bad) fails :bad_truth
+  panel.score(round, 3.0)
+  expect panel.tally("a") == Tally { rounds: 1, loss: 4.0, blend_loss: 4.0 }
+}
+
+test "a late truth is scored against what was recorded when its round was opened" {
+  var panel = Panel.new()
+  var predictions = Map<Text, F64>.of_pairs([("a", 10.0), ("b", 20.0)])
+  _ = panel.open(predictions)
+  predictions["b"] = 10.0
+  predictions["c"] = 10.0
+  _ = panel.open(predictions)
+  panel.score(2, 10.0)
+  _ = play(edit panel, [("a", 0.0), ("c", 8.0)], 0.0)
+  panel.score(1, 12.0)
+  expect panel.tally("b") == Tally { rounds: 2, loss: 64.0, blend_loss: 9.0 }
+  expect panel.tally("c").rounds == 2
 }
