@@ -11,3 +11,8 @@ pub fn play(edit panel: Panel, take predictions: List<(Text, F64)>, truth: F64) 
   panel.score(forecast.round, truth)
   forecast.blend
 }
+
+pub fn weight(panel: Panel, name: Str) -> F64 {
+  panel.report().members.first_where(member => member.name == name)?.weight
+    else panic("no such member")
+}

@@ -5,9 +5,12 @@
 
 pub module
 
-import ./blending { Share, is_usable, max_magnitude }
+import ./blending { is_usable, max_magnitude }
 import ./scoring
+import ./tuning
+import ./weighting { Weights }
 
+pub type Horizon = tuning.Horizon
 pub type Loss = scoring.Loss
 pub type Tally = scoring.Tally
 
@@ -24,7 +27,8 @@ pub type Round { pub readonly predictions: Map<Text, F64>, pub readonly blend: F
 // were first scored.
 pub data Report { rounds_scored: Int, blend_loss: F64, members: List<Member> }
 
-pub data Member { name: Text, tally: Tally }
+// The weight is the share that the member would have of a round in which everyone predicted.
+pub data Member { name: Text, weight: F64, tally: Tally }
 
 // Why a call was refused. A call that's refused changes nothing.
 pub type Refusal =
@@ -48,6 +52,7 @@ pub Refusal is Shown {
 // Rounds are numbered from 1, and a number is never used again.
 pub type Panel {
   loss: Loss,
+  weights: Weights,
   rounds_opened: Int = 0,
   pending: Map<Int, Round> = Map(),
   rounds_scored: Int = 0,
@@ -57,7 +62,11 @@ pub type Panel {
   claim @rounds_opened >= 0
   claim every round, _ in @pending { 1 <= round <= @rounds_opened }
 
-pub fn Panel.new(loss: Loss = :squared) -> Panel { Panel { loss } }
+// The horizon is about how many rounds you expect a predictor to stay the best. A shorter one
+// follows a new leader sooner, and a longer one is steadier when the data is noisy.
+pub fn Panel.new(loss: Loss = :squared, horizon: Horizon = 100) -> Panel {
+  Panel { loss, weights: Weights.new(horizon) }
+}
 
 // Opens a round with a prediction from each predictor that has one, by name. A name that's left out
 // abstains, and a new name joins the panel. With no predictions, it opens nothing and returns none.
@@ -90,8 +99,7 @@ pub fn Panel.open(edit self, take predictions: Map<Text, F64>) -> Forecast? fail
   }
 
   if predictions.is_empty() { return none }
-  shares = List<Share>.filled(predictions.size, 1.0 / F64(predictions.size))
-  blend = blending.blend(predictions.values(), shares)
+  blend = blending.blend(predictions.values(), @weights.shares(predictions.keys()))
   @rounds_opened += 1
   @pending[@rounds_opened] = Round { predictions, blend }
   Forecast { round: @rounds_opened, blend }
@@ -123,6 +131,7 @@ pub fn Panel.score(edit self, round: Int, truth: F64) fails Refusal {
         )
       } else {
         identical(@tally(name), before.tally(name))
+          and identical(@weights.logs.get(name), before.weights.logs.get(name))
       }
     }
   }
@@ -132,6 +141,7 @@ pub fn Panel.score(edit self, round: Int, truth: F64) fails Refusal {
   blend_loss = @loss.of(closed.blend, truth)
   @rounds_scored += 1
   @blend_loss += blend_loss
+  @weights.learn(closed.predictions, truth, @loss)
   for name, value in closed.predictions {
     @tallies[name] = @tally(name).with_round(@loss.of(value, truth), blend_loss)
   }
@@ -166,6 +176,11 @@ pub fn Panel.open_rounds(self) -> List<Int> { @pending.keys().sorted() }
 pub fn Panel.tally(self, name: Str) -> Tally { @tallies.get(name) else Tally {} }
 
 pub fn Panel.report(self) -> Report {
-  members = @tallies.map((name, tally) => Member { name, tally })
+  names = @tallies.keys()
+  shares = @weights.shares(names)
+  members = List.filled_by(names.size, at => {
+    Member { name: names[at], weight: shares[at], tally: @tallies.value_at(at) }
+  })
+
   Report { rounds_scored: @rounds_scored, blend_loss: @blend_loss, members }
 }

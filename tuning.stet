@@ -5,8 +5,6 @@
 // for. Gaps come from trusting the weights too much, so the rate is inverse to their total. Unlike
 // AdaHedge's, the total fades, or an old panel would be too slow to follow a new leader.
 
-import ./blending { Share }
-
 // About how many rounds a predictor is expected to stay the best.
 pub type Horizon = Int where it >= 1
 
@@ -34,9 +32,10 @@ fn Tuner.temperature(self, predictors: Size) -> F64 {
   @total_gap / (F64(predictors) * F64(@horizon)).ln()
 }
 
-// Adjusts the rate for a round, given the shares that are about to be shrunk.
-pub fn Tuner.observe(edit self, shares: [Share], excesses: [F64], blend_excess: F64) {
-  require shares.size == excesses.size
+// Adjusts the rate for a round, given the shares that are about to be shrunk. None may be 0, or the
+// mix loss could be infinite.
+pub fn Tuner.observe(edit self, shares: [F64], excesses: [F64], blend_excess: F64) {
+  require shares.size == excesses.size, shares.all(share => share > 0.0)
 
   var kept = 0.0
   for at, penalty in @penalties(excesses) { kept += shares[at] * (-penalty).exp() }

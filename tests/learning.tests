@@ -1,0 +1,81 @@
+// How the weights move, as a user sees it.
+import ../helpers { offer, play, weight }
+import ../panel { Loss, Panel }
+
+// Three members that take turns at being right, so that the rate is finite and no weight is tiny.
+fn seasoned(loss: Loss = :squared) -> Panel {
+  var panel = Panel.new(loss)
+  for round in 0..30 {
+    _ = play(edit panel, [("a", 0.0), ("b", 4.0), ("c", 9.0)], [0.0, 9.0, 1.0, 5.0, 8.0][round % 5])
+  }
+
+  panel
+}
+
+test "weight goes to the predictor that has been right" {
+  var panel = Panel.new(each(Loss.all))
+  for _ in 0..5 {
+    _ = play(edit panel, [("right", 10.0), ("wrong", 20.0)], 10.0)
+  }
+
+  expect weight(panel, "right") > 0.99
+  expect offer(edit panel, [("wrong", 0.0), ("right", 1.0)]).blend > 0.99
+}
+
+test "an abstainer keeps its weight and its tally" {
+  var panel = seasoned()
+  before = panel
+  for _ in 0..200 { _ = play(edit panel, [("a", 1.0), ("b", 50.0)], 1.0) }
+  expect panel.tally("c") == before.tally("c")
+  expect weight(panel, "c").is_near(weight(before, "c"), 1e-12)
+  expect weight(panel, "b") < weight(before, "b") / 100.0
+}
+
+test "a newcomer has an equal share of its round, whoever abstains" {
+  var panel = seasoned()
+  for _ in 0..200 {
+    _ = play(edit panel, [("a", 1.0), ("b", 50.0), ("c", 90.0)], 1.0)
+  }
+
+  expect offer(edit panel, [("a", 0.0), ("b", 0.0), ("new", 3.0)]).blend.is_near(1.0, 1e-9)
+  expect offer(edit panel, [("b", 0.0), ("c", 0.0), ("new", 3.0)]).blend.is_near(1.0, 1e-9)
+  expect offer(edit panel, [("new", 0.0), ("newer", 3.0)]).blend == 1.5
+}
+
+test "a tie or a lone predictor moves no weight" {
+  var panel = seasoned()
+  before = panel.report().members.map(member => member.weight)
+  _ = play(edit panel, [("a", 3.0), ("b", 7.0), ("c", 3.0)], 5.0)
+  _ = play(edit panel, [("b", 1e9)], 5.0)
+  expect panel.report().members.map(member => member.weight) == before
+}
+
+test "members that are far behind an absent leader are still told apart" {
+  var panel = Panel.new()
+  for _ in 0..50 {
+    _ = play(edit panel, [("leader", 0.0), ("a", 1e100), ("b", 1e100)], 0.0)
+  }
+
+  for _ in 0..300 { _ = play(edit panel, [("a", 1.0), ("b", 2.0)], 2.0) }
+  expect offer(edit panel, [("a", 0.0), ("b", 1.0)]).blend > 0.99
+}
+
+test "a truth that comes late teaches the same as one that comes at once" {
+  var prompt = seasoned(), late = seasoned()
+  for n in 0..20 {
+    _ = play(edit prompt, [("a", F64(n)), ("b", 7.0)], F64(n % 9))
+    _ = offer(edit late, [("a", F64(n)), ("b", 7.0)])
+  }
+
+  for n, round in late.open_rounds() { late.score(round, F64(n % 9)) }
+  for name in ["a", "b", "c"] { expect weight(late, name) == weight(prompt, name) }
+}
+
+test "a former leader recovers, however long it was wrong" {
+  var panel = Panel.new(each(Loss.all))
+  for _ in 0..50 { _ = play(edit panel, [("a", 0.0), ("b", 1.0)], 0.0) }
+  for _ in 0..each(50, 5000) { _ = play(edit panel, [("a", 0.0), ("b", 1.0)], 1.0) }
+  expect weight(panel, "a") < 0.01
+  for _ in 0..5 { _ = play(edit panel, [("a", 0.0), ("b", 1.0)], 0.0) }
+  expect weight(panel, "a") > 0.99
+}

@@ -1,0 +1,87 @@
+// Keeps each member's weight, and moves weight among those who take part in a round.
+
+import ./blending { Share, is_usable }
+import ./scoring { Loss }
+import ./tuning { Horizon, Tuner }
+
+// Weights are kept as logarithms. A round may have only members that have fallen far behind, and
+// their plain weights would all have underflowed to 0.
+type LogWeight = F64 where it.is_finite()
+
+pub type Weights { tuner: Tuner, pub readonly logs: Map<Text, LogWeight> = Map() }
+
+pub fn Weights.new(horizon: Horizon) -> Weights { Weights { tuner: Tuner.new(horizon) } }
+
+// Returns each predictor's share of a round that just these take part in.
+pub fn Weights.shares(self, names: [Text]) -> List<Share> {
+  claim result.size == names.size
+
+  to_shares(@logs_of(names))
+}
+
+// A newcomer has the mean weight of the members beside it, which gives it an equal share of the
+// round however the weight lies between them and any abstainers.
+fn Weights.logs_of(self, names: [Text]) -> List<F64> {
+  known = names.filter_map(name => @logs.get(name))
+  newcomer = if known.is_empty() { 0.0 } else { log_of_total(known) - F64(known.size).ln() }
+  names.map(name => @logs.get(name) else newcomer)
+}
+
+// Shares a little weight back, and shrinks each predictor's by its loss. Those who took part keep
+// the total that they had between them, so an abstainer's part of the whole doesn't change either.
+pub fn Weights.learn(edit self, predictions: Map<Text, F64>, truth: F64, loss: Loss) {
+  require not predictions.is_empty()
+  proved require every _, value in predictions { is_usable(value) }
+
+  claim every name: Text {
+    predictions.has(name) or identical(@logs.get(name), (old @logs).get(name))
+  }
+
+  names = predictions.keys()
+  logs = relearned(edit @tuner, @logs_of(names), predictions.values(), truth, loss)
+  for at, name in names { @logs[name] = logs[at] }
+}
+
+fn relearned(edit tuner: Tuner, logs: [F64], values: [F64], truth: F64, loss: Loss) -> List<F64> {
+  require logs.size == values.size, values.size > 0
+  proved require values.all(value => is_usable(value))
+
+  losses = values.map(value => loss.of(value, truth))
+  best = losses.min() else never
+  excesses = losses.map(each => each - best)
+
+  // A tie, or a lone predictor, says nothing about who is better.
+  if excesses.all(excess => excess == 0.0) { return copy logs }
+
+  // The rate is tuned on what the weights would blend now. The recorded blend may come from much
+  // older ones, and its loss would say nothing about the present rate.
+  shares = to_shares(logs)
+  blend_excess = loss.of(blending.blend(values, shares), truth) - best
+
+  // Sharing comes before shrinking. The other way around, a predictor that's always off by a
+  // million would keep a fixed part of every blend, and ruin it.
+  shared = share_back(shares, tuner.horizon)
+  tuner.observe(shared, excesses, blend_excess)
+  penalties = tuner.penalties(excesses)
+  shrunk = List.filled_by(logs.size, at => shared[at].ln() - penalties[at])
+  shift = log_of_total(logs) - log_of_total(shrunk)
+  shrunk.map(log => log + shift)
+}
+
+// Spreads one part in `horizon` of the weight evenly, so that nobody is ever too far behind.
+fn share_back(shares: [Share], horizon: Horizon) -> List<F64> {
+  part = 1.0 / F64(horizon)
+  shares.map(share => (1.0 - part) * share + part / F64(shares.size))
+}
+
+fn to_shares(logs: [F64]) -> List<Share> {
+  top = logs.max() else return []
+  weights = logs.map(log => (log - top).exp())
+  total = weights.sum()
+  weights.map(weight => Share(weight / total))
+}
+
+fn log_of_total(logs: [F64]) -> F64 {
+  top = logs.max() else return -F64.infinity()
+  top + logs.sum(log => (log - top).exp()).ln()
+}
