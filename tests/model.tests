@@ -1,0 +1,158 @@
+// Compares a Panel with plain versions of its bookkeeping and of its arithmetic.
+import random
+import ../helpers { play, weight }
+import ../panel { Horizon, Loss, Panel, Tally }
+
+// With few names and few values, steps often overlap and tie. The last two values are refused.
+type Name = ann | bo | cy | di
+type Pick = Int where 0 <= it <= 11
+const values = [0.0, 1.0, 2.0, 0.1, -7.5, 1e9, 1e100, -1e100, 1e-160, 5e-324, 2e100, F64.nan()]
+
+type Step = open(List<(Name, Pick)>) | score(Pick, Pick) | discard(Pick)
+data Opened { predictions: Map<Text, F64>, blend: F64, is_open: Bool = true, truth: F64? = none }
+
+fn is_refused(value: F64) -> Bool { value.is_nan() or value.abs() > 1e100 }
+
+fn cost(loss: Loss, miss: F64) -> F64 {
+  if loss == :squared { miss * miss } else { miss.abs() }
+}
+
+// Adds up a member's history afresh, in the order that it was scored.
+fn tally_of(name: Str, scored: [Opened], loss: Loss) -> Tally {
+  var tally = Tally {}
+  for round in scored {
+    value = round.predictions.get(name) else continue
+    truth = round.truth else never
+    tally.rounds += 1
+    tally.loss += cost(loss, value - truth)
+    tally.blend_loss += cost(loss, round.blend - truth)
+  }
+
+  tally
+}
+
+test "any calls agree with a plain history" (loss: Loss, horizon: Horizon, steps: List<Step>) {
+  var panel = Panel.new(loss, horizon), history = List<Opened>(), scored = List<Opened>()
+  for step in steps {
+    before = panel
+    match step {
+      :open(picks) => {
+        predictions = Map<Text, F64>.of(picks, ((name, pick)) => (name.name, values[pick]))
+        if predictions.any((_, value) => is_refused(value)) {
+          expect panel.open(predictions) fails :bad_prediction(_)
+          expect panel == before
+        } else if panel.open(predictions) is some(forecast) {
+          expect predictions.any((_, value) => value <= forecast.blend)
+          expect predictions.any((_, value) => value >= forecast.blend)
+          history.push(Opened { predictions, blend: forecast.blend })
+          expect forecast.round == history.size
+        } else {
+          expect predictions.is_empty() and panel == before
+        }
+      }
+      :score(pick, truth) => {
+        round = pick % (history.size + 2)
+        if history.get(round - 1)?.is_open == true and not is_refused(values[truth]) {
+          panel.score(round, values[truth])
+          history[round - 1].is_open = false
+          scored.push(Opened { ..history[round - 1], truth: values[truth] })
+          expect_abstainers_unmoved(before, panel, history[round - 1].predictions)
+        } else {
+          expect panel.score(round, values[truth]) fails _
+          expect panel == before
+        }
+      }
+      :discard(pick) => {
+        round = pick % (history.size + 2)
+        if history.get(round - 1)?.is_open == true {
+          panel.discard(round)
+          history[round - 1].is_open = false
+          expect panel.report() == before.report()
+        } else {
+          expect panel.discard(round) fails _
+          expect panel == before
+        }
+      }
+    }
+
+    report = panel.report()
+    expect report.rounds_scored == scored.size
+    expect panel.open_rounds().size == history.count(round => round.is_open)
+    expect scored.is_empty() or report.members.sum(member => member.weight).is_near(1.0, 1e-12)
+    for member in report.members { expect member.tally == tally_of(member.name, scored, loss) }
+    for name in Name.all {
+      expect panel.tally(name.name) == tally_of(name.name, scored, loss)
+    }
+  }
+}
+
+// A newcomer takes its part of the whole from everyone, so those rounds are left out.
+fn expect_abstainers_unmoved(before: Panel, after: Panel, predictions: Map<Text, F64>) {
+  if after.report().members.size > before.report().members.size { return }
+  for member in before.report().members {
+    if predictions.has(member.name) { continue }
+    expect weight(after, member.name).is_near(member.weight, 1e-9)
+  }
+}
+
+// The method as README.md gives it, in one piece. Plain weights would underflow between rounds, so
+// it keeps their logarithms.
+data Plain { horizon: F64, logs: Map<Text, F64> = Map(), gaps: F64 = 0.0, last_gap: F64 = 0.0 }
+
+fn Plain.play(edit self, offers: [(Text, F64)], truth: F64, loss: Loss) -> F64 {
+  known = offers.filter_map(((name, _)) => @logs.get(name))
+  unit = known.max() else 0.0
+  mean = if known.is_empty() { 1.0 } else { known.sum(log => (log - unit).exp()) / F64(known.size) }
+  for (name, _) in offers { _ = @logs.get_or_insert(name, unit + mean.ln()) }
+
+  count = F64(offers.size)
+  total = mean * count
+  blend = offers.sum(((name, value)) => (@logs[name] - unit).exp() * value) / total
+  if offers.size == 1 { return blend }
+
+  best = offers.map(((_, value)) => cost(loss, value - truth)).min() else never
+  entries = offers.map(((name, value)) => {
+    share = (@logs[name] - unit).exp() / total
+    Entry {
+      share: share + (1.0 / count - share) / @horizon,
+      excess: cost(loss, value - truth) - best,
+    }
+  })
+
+  var rate = (count * @horizon).ln() / @gaps
+  mix_loss = best - entries.sum(entry => entry.shrunk_log(rate).exp()).ln() / rate
+  gap = max(cost(loss, blend - truth) - mix_loss, 0.0)
+  @gaps += min(gap, max(@gaps, @last_gap)) - @gaps / @horizon
+  if gap > 0.0 { @last_gap = gap }
+
+  rate = (count * @horizon).ln() / @gaps
+  kept = entries.sum(entry => entry.shrunk_log(rate).exp())
+  for at, (name, _) in offers {
+    @logs[name] = entries[at].shrunk_log(rate) + unit + (total / kept).ln()
+  }
+
+  blend
+}
+
+data Entry { share: F64, excess: F64 }
+
+fn Entry.shrunk_log(self, rate: F64) -> F64 {
+  @share.ln() - if @excess == 0.0 { 0.0 } else { min(rate * @excess, 1000.0) }
+}
+
+test "the blends agree with plain arithmetic" {
+  loss = each(Loss.all)
+  horizon = each(1, 10, 100)
+  var rng = random.new(each(1, 2, 3))
+  var panel = Panel.new(loss, horizon), plain = Plain { horizon: F64(horizon) }
+  for round in 0..300 {
+    var offers = List<(Text, F64)>()
+    for member in 0..3 + round / 100 {
+      spread = F64(1 + (member + round / 60) % 3)
+      if rng.chance(0.8) { offers.push(("m{member}", spread * rng.normal())) }
+    }
+
+    if offers.is_empty() { continue }
+    expect play(edit panel, offers, 0.0).is_near(plain.play(offers, 0.0, loss), 1e-6)
+  }
+}
