@@ -141,7 +141,8 @@ pub fn Panel.score(edit self, round: Int, truth: F64) fails Refusal {
   blend_loss = @loss.of(closed.blend, truth)
   @rounds_scored += 1
   @blend_loss += blend_loss
-  @weights.learn(closed.predictions, truth, @loss)
+  losses = closed.predictions.map((_, value) => @loss.of(value, truth))
+  @weights.learn(closed.predictions.keys(), losses)
   for name, value in closed.predictions {
     @tallies[name] = @tally(name).with_round(@loss.of(value, truth), blend_loss)
   }

@@ -1,9 +1,11 @@
 // Chooses the learning rate from the losses, so that callers needn't know their scale.
 //
 // This follows AdaHedge (de Rooij, van Erven, Grünwald and Koolen, 2014). A round's gap is how far
-// the blend's loss was above the mix loss, which is the loss that exponential weights can answer
-// for. Gaps come from trusting the weights too much, so the rate is inverse to their total. Unlike
+// the weighted mean of the losses was above their mix loss, a soft minimum that hardens as the rate
+// rises. Gaps come from learning too fast, so the rate is inverse to their total. Unlike
 // AdaHedge's, the total fades, or an old panel would be too slow to follow a new leader.
+
+import ./blending { Share }
 
 // About how many rounds a predictor is expected to stay the best.
 pub type Horizon = Int where it >= 1
@@ -32,21 +34,30 @@ fn Tuner.temperature(self, predictors: Size) -> F64 {
   @total_gap / (F64(predictors) * F64(@horizon)).ln()
 }
 
-// Adjusts the rate for a round, given the shares that are about to be shrunk. None may be 0, or the
-// mix loss could be infinite.
-pub fn Tuner.observe(edit self, shares: [F64], excesses: [F64], blend_excess: F64) {
-  require shares.size == excesses.size, shares.all(share => share > 0.0)
+// Adjusts the rate for a round, given its shares before and after weight was shared back. None of
+// the latter may be 0, or the mix loss could be infinite.
+pub fn Tuner.observe(edit self, shares: [Share], shared: [F64], excesses: [F64]) {
+  require shares.size == excesses.size, shared.size == excesses.size
+  require shared.all(share => share > 0.0)
 
-  var kept = 0.0
-  for at, penalty in @penalties(excesses) { kept += shares[at] * (-penalty).exp() }
-  mix_excess = -@temperature(excesses.size) * kept.ln()
-  @add_gap(max(blend_excess - mix_excess, 0.0))
+  // Counted in full, one wild prediction or truth would stop the learning for thousands of rounds.
+  // So no excess counts for more than the total gap, unless the last gap was as large.
+  limit = max(@total_gap, @last_gap)
+  believed = @gap(shares, shared, excesses.map(excess => min(excess, limit)))
+  whole = @gap(shares, shared, excesses)
+  @total_gap = @total_gap * (1.0 - 1.0 / F64(@horizon)) + believed
+  if whole > 0.0 { @last_gap = whole }
 }
 
-fn Tuner.add_gap(edit self, gap: Gap) {
-  // Counted in full, one wild prediction or truth would stop the learning for thousands of rounds.
-  // So a gap may at most double the total, unless the last one was as large.
-  believed = min(gap, max(@total_gap, @last_gap))
-  @total_gap = @total_gap * (1.0 - 1.0 / F64(@horizon)) + believed
-  if gap > 0.0 { @last_gap = gap }
+fn Tuner.gap(self, shares: [Share], shared: [F64], excesses: [F64]) -> F64 {
+  var mean = 0.0, kept = 0.0
+  for at, penalty in @penalties(excesses) {
+    mean += shares[at] * excesses[at]
+    kept += shared[at] * (-penalty).exp()
+  }
+
+  mix = -@temperature(excesses.size) * kept.ln()
+
+  // Sharing back can lift the mix loss above the mean, and that's no reason to learn faster.
+  max(mean - mix, 0.0)
 }

@@ -1,6 +1,10 @@
-fn after_gaps(gaps: [F64]) -> Tuner {
-  var tuner = Tuner.new(4)
-  for gap in gaps { tuner.add_gap(gap) }
+// For two predictors, its rate is ln(8) / 8, so an excess of 8 keeps an eighth of its weight.
+const warm = Tuner { horizon: 4, total_gap: 8.0, last_gap: 1.0 }
+
+// Observes rounds in which two predictors have equal shares, and the second loses this much more.
+fn after(start: Tuner, excesses: [F64]) -> Tuner {
+  var tuner = start
+  for excess in excesses { tuner.observe([0.5, 0.5], [0.5, 0.5], [0.0, excess]) }
   tuner
 }
 
@@ -9,27 +13,26 @@ test "before any gap, all but the round's best get the largest penalty" {
 }
 
 test "a penalty is the excess times a rate that's inverse to the total gap" {
-  penalties = after_gaps([8.0, 8.0]).penalties([0.0, 2.0, 1e200])
+  penalties = warm.penalties([0.0, 2.0, 1e200])
   expect penalties[0] == 0.0 and penalties[2] == 1000.0
   expect penalties[1].is_near(2.0 * 12.0.ln() / 8.0, 1e-15)
 }
 
 test "old gaps fade" {
-  expect after_gaps([8.0, 8.0, 0.0]).total_gap == 6.0
-  expect after_gaps([8.0, 8.0, 0.0, 1.0]).total_gap == 5.5
+  expect after(warm, [0.0]).total_gap == 6.0
+  expect after(warm, [0.0, 0.0]).total_gap == 4.5
 }
 
 test "one huge gap isn't believed, even as the first, but two are" {
-  expect after_gaps([1e50, 8.0]).total_gap == 8.0
-  expect after_gaps([8.0, 8.0, 1e50]).total_gap == 14.0
-  expect after_gaps([8.0, 8.0, 1e50, 0.0, 1e50]).total_gap == 1e50
+  expect after(Tuner.new(4), [1e50, 16.0]).total_gap == 8.0
+  expect after(warm, [1e50]).total_gap == after(warm, [8.0]).total_gap
+  expect after(warm, [1e50, 0.0, 1e50]).total_gap.is_near(2.5e49, 1e35)
 }
 
-test "the gap is the blend's loss above the mix loss, and is never negative" {
-  // The rate is ln(8) / 8, so an excess of 8 keeps an eighth of its weight.
-  mix_excess = -(0.5 + 0.5 / 8.0).ln() * 8.0 / 8.0.ln()
-  (blend_excess, gap) = each((4.0, 4.0 - mix_excess), (1.0, 0.0), (-3.0, 0.0))
-  var tuner = after_gaps([8.0, 8.0])
-  tuner.observe([0.5, 0.5], [0.0, 8.0], blend_excess)
+test "the gap is the mean loss above the mix loss, and is never negative" {
+  mix = -(0.5 + 0.5 / 8.0).ln() * 8.0 / 8.0.ln()
+  (share, gap) = each((0.5, 4.0 - mix), (0.75, 6.0 - mix), (0.125, 0.0), (0.0, 0.0))
+  var tuner = warm
+  tuner.observe([1.0 - share, share], [0.5, 0.5], [0.0, 8.0])
   expect tuner.total_gap.is_near(6.0 + gap, 1e-12)
 }

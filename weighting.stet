@@ -1,7 +1,6 @@
 // Keeps each member's weight, and moves weight among those who take part in a round.
 
-import ./blending { Share, is_usable }
-import ./scoring { Loss }
+import ./blending { Share }
 import ./tuning { Horizon, Tuner }
 
 // Weights are kept as logarithms. A round may have only members that have fallen far behind, and
@@ -29,39 +28,31 @@ fn Weights.logs_of(self, names: [Text]) -> List<F64> {
 
 // Shares a little weight back, and shrinks each predictor's by its loss. Those who took part keep
 // the total that they had between them, so an abstainer's part of the whole doesn't change either.
-pub fn Weights.learn(edit self, predictions: Map<Text, F64>, truth: F64, loss: Loss) {
-  require not predictions.is_empty()
-  proved require every _, value in predictions { is_usable(value) }
+pub fn Weights.learn(edit self, names: [Text], losses: [F64]) {
+  require names.size == losses.size, names.size > 0
 
   claim every name: Text {
-    predictions.has(name) or identical(@logs.get(name), (old @logs).get(name))
+    names.has(name) or identical(@logs.get(name), (old @logs).get(name))
   }
 
-  names = predictions.keys()
-  logs = relearned(edit @tuner, @logs_of(names), predictions.values(), truth, loss)
+  logs = relearned(edit @tuner, @logs_of(names), losses)
   for at, name in names { @logs[name] = logs[at] }
 }
 
-fn relearned(edit tuner: Tuner, logs: [F64], values: [F64], truth: F64, loss: Loss) -> List<F64> {
-  require logs.size == values.size, values.size > 0
-  proved require values.all(value => is_usable(value))
+fn relearned(edit tuner: Tuner, logs: [F64], losses: [F64]) -> List<F64> {
+  require logs.size == losses.size, losses.size > 0
 
-  losses = values.map(value => loss.of(value, truth))
   best = losses.min() else never
-  excesses = losses.map(each => each - best)
+  excesses = losses.map(loss => loss - best)
 
   // A tie, or a lone predictor, says nothing about who is better.
   if excesses.all(excess => excess == 0.0) { return copy logs }
 
-  // The rate is tuned on what the weights would blend now. The recorded blend may come from much
-  // older ones, and its loss would say nothing about the present rate.
-  shares = to_shares(logs)
-  blend_excess = loss.of(blending.blend(values, shares), truth) - best
-
   // Sharing comes before shrinking. The other way around, a predictor that's always off by a
   // million would keep a fixed part of every blend, and ruin it.
+  shares = to_shares(logs)
   shared = share_back(shares, tuner.horizon)
-  tuner.observe(shared, excesses, blend_excess)
+  tuner.observe(shares, shared, excesses)
   penalties = tuner.penalties(excesses)
   shrunk = List.filled_by(logs.size, at => shared[at].ln() - penalties[at])
   shift = log_of_total(logs) - log_of_total(shrunk)

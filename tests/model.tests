@@ -113,17 +113,14 @@ fn Plain.play(edit self, offers: [(Text, F64)], truth: F64, loss: Loss) -> F64 {
   best = offers.map(((_, value)) => cost(loss, value - truth)).min() else never
   entries = offers.map(((name, value)) => {
     share = (@logs[name] - unit).exp() / total
-    Entry {
-      share: share + (1.0 / count - share) / @horizon,
-      excess: cost(loss, value - truth) - best,
-    }
+    shared = share + (1.0 / count - share) / @horizon
+    Entry { share, shared, excess: cost(loss, value - truth) - best }
   })
 
   var rate = (count * @horizon).ln() / @gaps
-  mix_loss = best - entries.sum(entry => entry.shrunk_log(rate).exp()).ln() / rate
-  gap = max(cost(loss, blend - truth) - mix_loss, 0.0)
-  @gaps += min(gap, max(@gaps, @last_gap)) - @gaps / @horizon
-  if gap > 0.0 { @last_gap = gap }
+  capped = entries.map(entry => Entry { ..entry, excess: min(entry.excess, max(@gaps, @last_gap)) })
+  @gaps += gap_of(capped, rate) - @gaps / @horizon
+  if gap_of(entries, rate) > 0.0 { @last_gap = gap_of(entries, rate) }
 
   rate = (count * @horizon).ln() / @gaps
   kept = entries.sum(entry => entry.shrunk_log(rate).exp())
@@ -134,10 +131,15 @@ fn Plain.play(edit self, offers: [(Text, F64)], truth: F64, loss: Loss) -> F64 {
   blend
 }
 
-data Entry { share: F64, excess: F64 }
+data Entry { share: F64, shared: F64, excess: F64 }
+
+fn gap_of(entries: [Entry], rate: F64) -> F64 {
+  mix = -entries.sum(entry => entry.shrunk_log(rate).exp()).ln() / rate
+  max(entries.sum(entry => entry.share * entry.excess) - mix, 0.0)
+}
 
 fn Entry.shrunk_log(self, rate: F64) -> F64 {
-  @share.ln() - if @excess == 0.0 { 0.0 } else { min(rate * @excess, 1000.0) }
+  @shared.ln() - if @excess == 0.0 { 0.0 } else { min(rate * @excess, 1000.0) }
 }
 
 test "the blends agree with plain arithmetic" {
