@@ -53,7 +53,7 @@ pub Refusal is Shown {
 pub type Panel {
   loss: Loss,
   weights: Weights,
-  rounds_opened: Int = 0,
+  pub readonly rounds_opened: Int = 0,
   pending: Map<Int, Round> = Map(),
   rounds_scored: Int = 0,
   blend_loss: F64 = 0.0,
@@ -121,6 +121,10 @@ pub fn Panel.score(edit self, round: Int, truth: F64) fails Refusal {
   }
 
   claim @rounds_opened == before.rounds_opened and @loss == before.loss
+
+  claim if succeeds and before.recorded(round) is some(recorded) {
+    identical(@blend_loss, before.blend_loss + @loss.of(recorded.blend, truth))
+  }
 
   claim if succeeds and before.recorded(round) is some(recorded) {
     every name: Text {

@@ -52,6 +52,8 @@ fn relearned(edit tuner: Tuner, logs: [F64], losses: [F64]) -> List<F64> {
   // million would keep a fixed part of every blend, and ruin it.
   shares = to_shares(logs)
   shared = share_back(shares, tuner.horizon)
+
+  // allow(slow-guard): the call goes through the same lists several times anyway
   tuner.observe(shares, shared, excesses)
   penalties = tuner.penalties(excesses)
   shrunk = List.filled_by(logs.size, at => shared[at].ln() - penalties[at])
