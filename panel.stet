@@ -5,6 +5,7 @@
 
 pub module
 
+import json { Json }
 import ./blending { is_usable, max_magnitude }
 import ./scoring
 import ./tuning
@@ -53,19 +54,31 @@ pub Refusal is Shown {
 pub type Panel {
   loss: Loss,
   weights: Weights,
-  pub readonly rounds_opened: Int = 0,
-  pending: Map<Int, Round> = Map(),
-  rounds_scored: Int = 0,
-  blend_loss: F64 = 0.0,
-  tallies: Map<Text, Tally> = Map(),
+  pub readonly rounds_opened: Int,
+  pending: Map<Int, Round>,
+  rounds_scored: Int,
+  blend_loss: F64,
+  tallies: Map<Text, Tally>,
 }
   claim @rounds_opened >= 0
   claim every round, _ in @pending { 1 <= round <= @rounds_opened }
 
+// The saved fields have no defaults, so that a damaged copy is refused and not quietly reset.
+pub Panel is Json { is_saved = true }
+pub Round is Json
+
 // The horizon is about how many rounds you expect a predictor to stay the best. A shorter one
 // follows a new leader sooner, and a longer one is steadier when the data is noisy.
 pub fn Panel.new(loss: Loss = :squared, horizon: Horizon = 100) -> Panel {
-  Panel { loss, weights: Weights.new(horizon) }
+  Panel {
+    loss,
+    weights: Weights.new(horizon),
+    rounds_opened: 0,
+    pending: Map(),
+    rounds_scored: 0,
+    blend_loss: 0.0,
+    tallies: Map(),
+  }
 }
 
 // Opens a round with a prediction from each predictor that has one, by name. A name that's left out
@@ -178,7 +191,7 @@ pub fn Panel.recorded(self, round: Int) -> read Round? { @pending.get(round) }
 pub fn Panel.open_rounds(self) -> List<Int> { @pending.keys().sorted() }
 
 // Returns a predictor's totals, which are all zero until one of its rounds is scored.
-pub fn Panel.tally(self, name: Str) -> Tally { @tallies.get(name) else Tally {} }
+pub fn Panel.tally(self, name: Str) -> Tally { @tallies.get(name) else scoring.no_rounds }
 
 pub fn Panel.report(self) -> Report {
   names = @tallies.keys()

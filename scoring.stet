@@ -12,7 +12,9 @@ pub fn Loss.of(self, prediction: F64, truth: F64) -> F64 {
 }
 
 // A member's total loss beside the blend's, both over just the rounds that the member predicted in.
-pub data Tally { rounds: Int = 0, loss: F64 = 0.0, blend_loss: F64 = 0.0 }
+pub data Tally { rounds: Int, loss: F64, blend_loss: F64 }
+
+pub const no_rounds = Tally { rounds: 0, loss: 0.0, blend_loss: 0.0 }
 
 pub fn Tally.with_round(self, loss: F64, blend_loss: F64) -> Tally {
   Tally { rounds: @rounds + 1, loss: @loss + loss, blend_loss: @blend_loss + blend_loss }

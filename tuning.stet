@@ -5,6 +5,7 @@
 // rises. Gaps come from learning too fast, so the rate is inverse to their total. Unlike
 // AdaHedge's, the total fades, or an old panel would be too slow to follow a new leader.
 
+import json { Json }
 import ./blending { Share }
 
 // About how many rounds a predictor is expected to stay the best.
@@ -17,9 +18,11 @@ type Gap = F64 where 0.0 <= it <= 1e300
 // keeps its logarithm small enough to go on learning with, even when the rate is infinite.
 const max_penalty = 1000.0
 
-pub type Tuner { pub readonly horizon: Horizon, total_gap: Gap = 0.0, last_gap: Gap = 0.0 }
+pub type Tuner { pub readonly horizon: Horizon, total_gap: Gap, last_gap: Gap }
 
-pub fn Tuner.new(horizon: Horizon) -> Tuner { Tuner { horizon } }
+pub Tuner is Json
+
+pub fn Tuner.new(horizon: Horizon) -> Tuner { Tuner { horizon, total_gap: 0.0, last_gap: 0.0 } }
 
 // Returns the learning rate times each excess, which is how much more a predictor lost than the
 // round's best did. There have to be at least two.

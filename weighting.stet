@@ -1,5 +1,6 @@
 // Keeps each member's weight, and moves weight among those who take part in a round.
 
+import json { Json }
 import ./blending { Share }
 import ./tuning { Horizon, Tuner }
 
@@ -7,9 +8,13 @@ import ./tuning { Horizon, Tuner }
 // their plain weights would all have underflowed to 0.
 type LogWeight = F64 where it.is_finite()
 
-pub type Weights { tuner: Tuner, pub readonly logs: Map<Text, LogWeight> = Map() }
+pub type Weights { tuner: Tuner, pub readonly logs: Map<Text, LogWeight> }
 
-pub fn Weights.new(horizon: Horizon) -> Weights { Weights { tuner: Tuner.new(horizon) } }
+pub Weights is Json
+
+pub fn Weights.new(horizon: Horizon) -> Weights {
+  Weights { tuner: Tuner.new(horizon), logs: Map() }
+}
 
 // Returns each predictor's share of a round that just these take part in.
 pub fn Weights.shares(self, names: [Text]) -> List<Share> {

@@ -1,4 +1,5 @@
 // Compares a Panel with plain versions of its bookkeeping and of its arithmetic.
+import json
 import random
 import ../helpers { play, weight }
 import ../panel { Horizon, Loss, Panel, Tally }
@@ -19,7 +20,7 @@ fn cost(loss: Loss, miss: F64) -> F64 {
 
 // Adds up a member's history afresh, in the order that it was scored.
 fn tally_of(name: Str, scored: [Opened], loss: Loss) -> Tally {
-  var tally = Tally {}
+  var tally = Tally { rounds: 0, loss: 0.0, blend_loss: 0.0 }
   for round in scored {
     value = round.predictions.get(name) else continue
     truth = round.truth else never
@@ -75,6 +76,7 @@ test "any calls agree with a plain history" (loss: Loss, horizon: Horizon, steps
       }
     }
 
+    expect json.decode<Panel>(json.encode(panel)) == panel
     report = panel.report()
     expect report.rounds_scored == scored.size
     expect panel.open_rounds().size == history.count(round => round.is_open)
