@@ -1,0 +1,37 @@
+// Runs a long panel, a wide one and a deep backlog, where work that grew too fast would show.
+import json
+import panel { Panel }
+import random
+
+fn offers(members: Int, edit rng: random.Rng) -> Map<Text, F64> {
+  var predictions = Map<Text, F64>()
+  for member in 0..members {
+    predictions["m{member}"] = F64(1 + 3 * member) * rng.normal()
+  }
+
+  predictions
+}
+
+// Opens `backlog` rounds at a time, and then scores them. The truth is always 0.
+fn run(members: Int, batches: Int, backlog: Int) {
+  started = Clock.monotonic()
+  var forecasters = Panel.new(), rng = random.new(1)
+  for batch in 0..batches {
+    for _ in 0..backlog { _ = forecasters.open(offers(members, edit rng)) }
+    if batch == batches - 1 { forecasters = json.decode<Panel>(json.encode(forecasters)) }
+    for round in forecasters.open_rounds() { forecasters.score(round, 0.0) }
+  }
+
+  report = forecasters.report()
+  if report.rounds_scored != batches * backlog { panic("a round was lost") }
+  if report.members.size != members { panic("a member was lost") }
+  if not report.members.sum(member => member.weight).is_near(1.0, 1e-9) { panic("weight was lost") }
+  took = Clock.monotonic() - started
+  Console.print("{members} members, {report.rounds_scored} rounds, {backlog} open at once: {took}")
+}
+
+fn main() {
+  run(members: 10, batches: 1_000_000, backlog: 1)
+  run(members: 200_000, batches: 5, backlog: 1)
+  run(members: 5, batches: 1, backlog: 200_000)
+}
