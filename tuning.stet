@@ -18,11 +18,14 @@ type Gap = F64 where 0.0 <= it <= 1e300
 // keeps its logarithm small enough to go on learning with, even when the rate is infinite.
 const max_penalty = 1000.0
 
-pub type Tuner { pub readonly horizon: Horizon, total_gap: Gap, last_gap: Gap }
+// The peak is the largest recent excess, which counts for half as much with each round that passes.
+pub type Tuner { pub readonly horizon: Horizon, total_gap: Gap, last_gap: Gap, peak: Gap }
 
 pub Tuner is Json
 
-pub fn Tuner.new(horizon: Horizon) -> Tuner { Tuner { horizon, total_gap: 0.0, last_gap: 0.0 } }
+pub fn Tuner.new(horizon: Horizon) -> Tuner {
+  Tuner { horizon, total_gap: 0.0, last_gap: 0.0, peak: 0.0 }
+}
 
 // Returns the learning rate times each excess, which is how much more a predictor lost than the
 // round's best did. There have to be at least two.
@@ -40,7 +43,7 @@ fn Tuner.temperature(self, predictors: Size) -> F64 {
 // Adjusts the rate for a round, given its shares before and after weight was shared back. None of
 // the latter may be 0, or the mix loss could be infinite.
 pub fn Tuner.observe(edit self, shares: [Share], shared: [F64], excesses: [F64]) {
-  require shares.size == excesses.size, shared.size == excesses.size
+  require excesses.size >= 2, shares.size == excesses.size, shared.size == excesses.size
   require shared.all(share => share > 0.0)
 
   // Counted in full, one wild prediction or truth would stop the learning for thousands of rounds.
@@ -50,6 +53,11 @@ pub fn Tuner.observe(edit self, shares: [Share], shared: [F64], excesses: [F64])
   whole = @gap(shares, shared, excesses)
   @total_gap = @total_gap * (1.0 - 1.0 / F64(@horizon)) + believed
   if whole > 0.0 { @last_gap = whole }
+
+  // A gap is at most its round's largest excess. So a total above this is left over from losses
+  // on a much larger scale, and would take many horizons to fade by itself.
+  @peak = max(@peak / 2.0, excesses.max() else never)
+  @total_gap = min(@total_gap, @peak * F64(@horizon))
 }
 
 fn Tuner.gap(self, shares: [Share], shared: [F64], excesses: [F64]) -> F64 {

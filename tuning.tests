@@ -1,5 +1,5 @@
 // For two predictors, its rate is ln(8) / 8, so an excess of 8 keeps an eighth of its weight.
-const warm = Tuner { horizon: 4, total_gap: 8.0, last_gap: 1.0 }
+const warm = Tuner { horizon: 4, total_gap: 8.0, last_gap: 1.0, peak: 16.0 }
 
 // Observes rounds in which two predictors have equal shares, and the second loses this much more.
 fn after(start: Tuner, excesses: [F64]) -> Tuner {
@@ -21,6 +21,11 @@ test "a penalty is the excess times a rate that's inverse to the total gap" {
 test "old gaps fade" {
   expect after(warm, [0.0]).total_gap == 6.0
   expect after(warm, [0.0, 0.0]).total_gap == 4.5
+}
+
+test "a total from a larger scale halves each round" {
+  expect after(warm, List.filled(4, 1e-9)).total_gap.is_near(8.0 * 0.75.powi(4), 1e-6)
+  expect after(warm, List.filled(10, 1e-9)).total_gap == 4.0 * 16.0 / 1024.0
 }
 
 test "one huge gap isn't believed, even as the first, but two are" {

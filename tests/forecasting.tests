@@ -1,6 +1,6 @@
 // Whether the blend forecasts well, on data whose best predictor is known.
 import random
-import ../helpers { play }
+import ../helpers { play, weight }
 import ../panel { Loss, Panel }
 
 type World =
@@ -77,4 +77,17 @@ test "predictors that take turns at winning don't lure the blend into chasing th
 
   // Each member loses 500, a plain average 250, and following the last winner 1000.
   expect panel.report().blend_loss < 400.0
+}
+
+test "learning resumes soon after a run of garbage" {
+  var panel = Panel.new(each(Loss.all)), rng = random.new(1), lead = 0.0
+  for round in 0..300 {
+    // For ten rounds, everything is in the wrong unit.
+    scale = if 100 <= round < 110 { 1e6 } else { 1.0 }
+    offers = spreads.map(spread => ("spread {spread}", scale * spread * rng.normal()))
+    _ = play(edit panel, offers, 0.0)
+    if round >= 200 { lead += weight(panel, "spread 1") / 100.0 }
+  }
+
+  expect lead > 0.8
 }

@@ -99,7 +99,13 @@ fn expect_abstainers_unmoved(before: Panel, after: Panel, predictions: Map<Text,
 
 // The method as README.md gives it, in one piece. Plain weights would underflow between rounds, so
 // it keeps their logarithms.
-data Plain { horizon: F64, logs: Map<Text, F64> = Map(), gaps: F64 = 0.0, last_gap: F64 = 0.0 }
+data Plain {
+  horizon: F64,
+  logs: Map<Text, F64> = Map(),
+  gaps: F64 = 0.0,
+  last_gap: F64 = 0.0,
+  peak: F64 = 0.0,
+}
 
 fn Plain.play(edit self, offers: [(Text, F64)], truth: F64, loss: Loss) -> F64 {
   known = offers.filter_map(((name, _)) => @logs.get(name))
@@ -123,6 +129,9 @@ fn Plain.play(edit self, offers: [(Text, F64)], truth: F64, loss: Loss) -> F64 {
   capped = entries.map(entry => Entry { ..entry, excess: min(entry.excess, max(@gaps, @last_gap)) })
   @gaps += gap_of(capped, rate) - @gaps / @horizon
   if gap_of(entries, rate) > 0.0 { @last_gap = gap_of(entries, rate) }
+  @peak /= 2.0
+  for entry in entries { @peak = max(@peak, entry.excess) }
+  if @gaps > @horizon * @peak { @gaps = @horizon * @peak }
 
   rate = (count * @horizon).ln() / @gaps
   kept = entries.sum(entry => entry.shrunk_log(rate).exp())
