@@ -13,3 +13,13 @@
 5. A round is scored against the predictions and the blend from when I opened it, whatever has happened since.
 6. A call that's refused changes nothing.
 7. The blend follows whoever has been right lately, and no predictor is written off for good.
+
+## Other rules
+- Rounds are numbered from 1, and a panel never uses a number twice.
+- One bad prediction refuses its whole round. It isn't taken as an abstention.
+- A newcomer has an equal share of each round that it's in, until one of them is scored. It's in the report from then on, and never leaves.
+- If none of a scored round's predictors is a member yet, they start with the weight that the first members started with.
+- A round with one predictor, or in which all lose the same, is tallied but moves no weight.
+- For the first few rounds, before there's a rate to go by, nearly all the weight goes to the last round's winner.
+- Weights learn in the order that rounds are scored, and not the order that they were opened in.
+- Names are compared byte for byte.

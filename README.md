@@ -1,2 +1,58 @@
 # panel
-A Stet package that blends several predictors, and shifts weight toward those that have been right.
+A Stet package that blends several forecasts into one. Give it each predictor's number, use the blend, and report the truth when you learn it. Weight shifts toward whoever has been right lately. Predictors may skip rounds or join at any time, and there's no learning rate to choose.
+
+Add it with `stet add DIR forecast/panel`, where DIR is this folder.
+
+```stet
+import forecast/panel { Panel }
+
+fn main() {
+  var demand = Panel.new()
+  for (trend, seasonal, sold) in [(100.0, 120.0, 118.0), (105.0, 125.0, 126.0)] {
+    predictions = Map<Text, F64>.of_pairs([("trend", trend), ("seasonal", seasonal)])
+    forecast = demand.open(predictions) else continue  // It's none if nobody predicted.
+    Console.print("expect {forecast.blend}")  // 110, and then 125
+    demand.score(forecast.round, sold)
+  }
+
+  for member in demand.report().members {
+    Console.print("{member.name}: weight {member.weight}, regret {member.tally.regret()}")
+  }
+}
+```
+demo/main.stet is a longer example, with abstentions, a newcomer and a leader that comes back. Build it with `stet build demo/main.stet -o tmp/demo`.
+
+| Call | What it does |
+|-|-|
+| `Panel.new(loss, horizon)` | `loss` is `:squared` (the default) or `:absolute`. `horizon` is about how many rounds a predictor stays the best (100). A shorter one follows a new leader sooner, and a longer one is steadier. |
+| `open(predictions)` | Records a round, and returns its number and its blend, or none if there are no predictions. A name that's left out abstains, and a new name joins. |
+| `score(round, truth)` | Closes the round, charges those who predicted in it, and moves their weights. Open rounds may be scored in any order. |
+| `discard(round)` | Closes a round whose truth will never come. A round is kept until it's scored or discarded. |
+| `report()` | Gives the rounds scored, the blend's total loss, and each member's weight and tally. |
+| `tally(name)` | Gives a member's loss and the blend's, over the rounds that it predicted in. `regret()` is negative if the blend did better. |
+| `open_rounds()`, `recorded(round)` | List the open rounds, and give one's predictions and blend. |
+
+A call fails with a `Refusal` if its round isn't open, or if a number is NaN or beyond ±1e100, where sums of squared losses could overflow. `open` and `score` take time in proportion to the round's predictions, about 3 µs together for ten.
+
+`json.encode(demand)` saves a panel with its open rounds, and `json.decode<Panel>(saved)` restores it. Save before you hand out a round's number, since an older copy would use that number again.
+
+## How it learns
+The blend is the weighted mean of the predictions. Scoring moves weight only among the round's predictors, in three steps:
+1. One part in `horizon` of their weight is shared out evenly, so that a former leader can recover.
+2. The rate is tuned as in AdaHedge, with a fading memory and a limit on what one freak round counts for. tuning.stet has the details.
+3. Each weight is multiplied by e^(−rate × loss), and they're scaled back to the total that they had.
+
+The blend aims to do about as well as the best predictor of the moment. If yours are all equally good and err independently, a plain average does better.
+
+## What's proved
+- The blend lies between the lowest and highest predictions offered. (The mean is held to that range, against rounding. That it's the right mean is only tested.)
+- A round with no predictions gives no answer, and one with usable predictions gives one.
+- Scoring a round leaves an abstainer's tally and stored weight exactly as they were. That its weight in the report stays the same too is only tested.
+- An open round can be scored with any usable truth. After that, scoring it again is refused, whatever calls come between.
+- A round records the predictions that were offered and the blend that was returned, and no call alters them while it's open.
+- Scoring adds one round to each of its predictors' tallies, with the loss of its recorded prediction and of the recorded blend. The formulas for the losses and the tallies are only tested.
+- A refused call changes nothing.
+
+The proofs cover calls that return. That the arithmetic never gives a weight or a share that isn't a number is checked on every call, with a panic, and tested on extreme values.
+
+How the weights move, the report and saving are only tested: against plain models, and on simulated data with changing leaders, abstentions, newcomers and wild values. There's no proved bound on regret.
