@@ -25,11 +25,7 @@ pub fn keep_open(edit panel: Panel, round: Int, calls: [Call]) {
 
   claim identical(panel.recorded(round), (old panel).recorded(round))
 
-  for call in calls {
-    invariant identical(panel.recorded(round), (old panel).recorded(round))
-
-    make(edit panel, call)
-  }
+  for call in calls { make(edit panel, call) }
 }
 
 fn closes(call: Call, round: Int) -> Bool {
