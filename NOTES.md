@@ -23,3 +23,4 @@
 - For the first few rounds, before there's a rate to go by, nearly all the weight goes to the last round's winner.
 - Weights learn in the order that rounds are scored, and not the order that they were opened in.
 - Names are compared byte for byte.
+- Under squared loss, a miss below about 1e-162 rounds to a loss of 0.

@@ -32,7 +32,7 @@ demo/main.stet is a longer example, with abstentions, a newcomer and a leader th
 | `tally(name)` | Gives a member's loss and the blend's, over the rounds that it predicted in. `regret()` is negative if the blend did better. |
 | `open_rounds()`, `recorded(round)` | List the open rounds, and give one's predictions and blend. |
 
-A call fails with a `Refusal` if its round isn't open, or if a number is NaN or beyond ±1e100, where sums of squared losses could overflow. `open` and `score` take time in proportion to the round's predictions, about 3 µs together for ten.
+A call fails with a `Refusal` if its round isn't open, or if a number isn't usable: NaN, or beyond ±1e100, where sums of squared losses could overflow. `open` and `score` take time in proportion to the round's predictions, about 3 µs together for ten.
 
 `json.encode(demand)` saves a panel with its open rounds, and `json.decode<Panel>(saved)` restores it. Save before you hand out a round's number, since an older copy would use that number again.
 
