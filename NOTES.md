@@ -21,6 +21,7 @@
 - If none of a scored round's predictors is a member yet, they start with the weight that the first members started with.
 - A round with one predictor, or in which all lose the same, is tallied but moves no weight.
 - For the first few rounds, before there's a rate to go by, nearly all the weight goes to the last round's winner.
+- After a run of huge losses, learning resumes within a few dozen rounds, whether or not some predictors are broken. It takes about three rounds more for each factor of 10 in those losses, and longer under a longer horizon.
 - Weights learn in the order that rounds are scored, and not the order that they were opened in.
 - Names are compared byte for byte.
 - Under squared loss, a miss below about 1e-162 rounds to a loss of 0.

@@ -18,7 +18,11 @@ type Gap = F64 where 0.0 <= it <= 1e300
 // keeps its logarithm small enough to go on learning with, even when the rate is infinite.
 const max_penalty = 1000.0
 
-// The peak is the largest recent excess, which counts for half as much with each round that passes.
+// How many times the weighted mean loss a round's scale may be. In simulations, less than this made
+// the blend jumpy on ordinary data, and more made it slow to recover from huge losses.
+const max_scale_over_mean = 3.0
+
+// The peak is the largest recent scale, which counts for half as much with each round that passes.
 pub type Tuner { pub readonly horizon: Horizon, total_gap: Gap, last_gap: Gap, peak: Gap }
 
 pub Tuner is Json
@@ -40,24 +44,33 @@ fn Tuner.temperature(self, predictors: Size) -> F64 {
   @total_gap / (F64(predictors) * F64(@horizon)).ln()
 }
 
-// Adjusts the rate for a round, given its shares before and after weight was shared back. None of
-// the latter may be 0, or the mix loss could be infinite.
-pub fn Tuner.observe(edit self, shares: [Share], shared: [F64], excesses: [F64]) {
+// Adjusts the rate for a round, given its shares before and after weight was shared back, and its
+// smallest loss. None of the shares after may be 0, or the mix loss could be infinite.
+pub fn Tuner.observe(edit self, shares: [Share], shared: [F64], excesses: [F64], best: F64) {
   require excesses.size >= 2, shares.size == excesses.size, shared.size == excesses.size
   require shared.all(share => share > 0.0)
 
   // Counted in full, one wild prediction or truth would stop the learning for thousands of rounds.
   // So no excess counts for more than the total gap, unless the last gap was as large.
   limit = max(@total_gap, @last_gap)
-  believed = @gap(shares, shared, excesses.map(excess => min(excess, limit)))
+  capped = excesses.map(excess => min(excess, limit))
+  believed = @gap(shares, shared, capped)
   whole = @gap(shares, shared, excesses)
   @total_gap = @total_gap * (1.0 - 1.0 / F64(@horizon)) + believed
   if whole > 0.0 { @last_gap = whole }
 
-  // A gap is at most its round's largest excess. So a total above this is left over from losses
-  // on a much larger scale, and would take many horizons to fade by itself.
-  @peak = max(@peak / 2.0, excesses.max() else never)
+  // A gap is at most its round's scale. So a total above this is left over from much larger
+  // losses, and would take many horizons to fade by itself.
+  @peak = max(@peak / 2.0, scale(shares, capped, best))
   @total_gap = min(@total_gap, @peak * F64(@horizon))
+}
+
+// How much was at stake in a round. That's its largest excess, unless the predictors that have the
+// weight lost far less. Otherwise one that's broken, and rightly ignored, would set every scale.
+fn scale(shares: [Share], excesses: [F64], best: F64) -> F64 {
+  var mean_loss = best
+  for at, excess in excesses { mean_loss += shares[at] * excess }
+  min(excesses.max() else never, max_scale_over_mean * mean_loss)
 }
 
 fn Tuner.gap(self, shares: [Share], shared: [F64], excesses: [F64]) -> F64 {

@@ -4,7 +4,7 @@ const warm = Tuner { horizon: 4, total_gap: 8.0, last_gap: 1.0, peak: 16.0 }
 // Observes rounds in which two predictors have equal shares, and the second loses this much more.
 fn after(start: Tuner, excesses: [F64]) -> Tuner {
   var tuner = start
-  for excess in excesses { tuner.observe([0.5, 0.5], [0.5, 0.5], [0.0, excess]) }
+  for excess in excesses { tuner.observe([0.5, 0.5], [0.5, 0.5], [0.0, excess], 0.0) }
   tuner
 }
 
@@ -28,6 +28,16 @@ test "a total from a larger scale halves each round" {
   expect after(warm, List.filled(10, 1e-9)).total_gap == 4.0 * 16.0 / 1024.0
 }
 
+test "a round's scale is its largest excess, up to three times the weighted mean loss" {
+  expect scale([0.5, 0.5], [0.0, 8.0], 0.0) == 8.0
+  expect scale([1.0, 0.0], [0.0, 8.0], 5.0) == 8.0
+  expect scale([0.75, 0.25, 0.0], [0.0, 8.0, 1e12], 5.0) == 21.0
+}
+
+test "one huge excess doesn't raise the peak above the total gap" {
+  expect after(warm, [1e50]).peak == 8.0
+}
+
 test "one huge gap isn't believed, even as the first, but two are" {
   expect after(Tuner.new(4), [1e50, 16.0]).total_gap == 8.0
   expect after(warm, [1e50]).total_gap == after(warm, [8.0]).total_gap
@@ -38,6 +48,6 @@ test "the gap is the mean loss above the mix loss, and is never negative" {
   mix = -(0.5 + 0.5 / 8.0).ln() * 8.0 / 8.0.ln()
   (share, gap) = each((0.5, 4.0 - mix), (0.75, 6.0 - mix), (0.125, 0.0), (0.0, 0.0))
   var tuner = warm
-  tuner.observe([1.0 - share, share], [0.5, 0.5], [0.0, 8.0])
+  tuner.observe([1.0 - share, share], [0.5, 0.5], [0.0, 8.0], 0.0)
   expect tuner.total_gap.is_near(6.0 + gap, 1e-12)
 }

@@ -59,7 +59,7 @@ fn relearned(edit tuner: Tuner, logs: [F64], losses: [F64]) -> List<F64> {
   shared = share_back(shares, tuner.horizon)
 
   // allow(slow-guard): the call goes through the same lists several times anyway
-  tuner.observe(shares, shared, excesses)
+  tuner.observe(shares, shared, excesses, best)
   penalties = tuner.penalties(excesses)
   shrunk = List.filled_by(logs.size, at => shared[at].ln() - penalties[at])
   shift = log_of_total(logs) - log_of_total(shrunk)

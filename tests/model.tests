@@ -129,8 +129,9 @@ fn Plain.play(edit self, offers: [(Text, F64)], truth: F64, loss: Loss) -> F64 {
   capped = entries.map(entry => Entry { ..entry, excess: min(entry.excess, max(@gaps, @last_gap)) })
   @gaps += gap_of(capped, rate) - @gaps / @horizon
   if gap_of(entries, rate) > 0.0 { @last_gap = gap_of(entries, rate) }
+  mean_loss = capped.sum(entry => entry.share * (best + entry.excess))
   @peak /= 2.0
-  for entry in entries { @peak = max(@peak, entry.excess) }
+  for entry in capped { @peak = max(@peak, min(entry.excess, 3.0 * mean_loss)) }
   if @gaps > @horizon * @peak { @gaps = @horizon * @peak }
 
   rate = (count * @horizon).ln() / @gaps
