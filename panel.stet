@@ -7,7 +7,7 @@ pub module
 
 import json { Json }
 import ./blending { is_usable, max_magnitude }
-import ./scoring
+import ./scoring { add_loss, is_charged, is_total, no_rounds }
 import ./tuning
 import ./weighting { Weights }
 
@@ -23,6 +23,8 @@ pub type Round { pub readonly predictions: Map<Text, F64>, pub readonly blend: F
   claim not @predictions.is_empty()
   claim every _, value in @predictions { is_usable(value) }
   claim is_usable(@blend)
+  claim @predictions.any((_, value) => value <= @blend)
+  claim @predictions.any((_, value) => value >= @blend)
 
 // How the blend has fared, in all and against each member. The members are in the order that they
 // were first scored.
@@ -62,8 +64,16 @@ pub type Panel {
 }
   claim @rounds_opened >= 0
   claim every round, _ in @pending { 1 <= round <= @rounds_opened }
+  claim 0 <= @rounds_scored <= @rounds_opened - @pending.size
+  claim is_total(@blend_loss)
+  claim if @rounds_scored == 0 { @blend_loss == 0.0 }
+  claim @tallies.is_empty() == (@rounds_scored == 0)
+  claim every _, tally in @tallies { tally.fits(@rounds_scored, @blend_loss) }
+  claim every name, _ in @tallies { @weights.logs.has(name) }
+  claim every name, _ in @weights.logs { @tallies.has(name) }
 
-// The saved fields have no defaults, so that a damaged copy is refused and not quietly reset.
+// A copy is refused if it breaks one of the claims above. The saved fields have no defaults, so
+// that one that's missing isn't quietly reset.
 pub Panel is Json { is_saved = true }
 pub Round is Json
 
@@ -142,9 +152,11 @@ pub fn Panel.score(edit self, round: Int, truth: F64) fails Refusal {
   claim if succeeds and before.recorded(round) is some(recorded) {
     every name: Text {
       if recorded.predictions.get(name) is some(value) {
-        identical(
+        is_charged(
+          before.tally(name),
           @tally(name),
-          before.tally(name).with_round(@loss.of(value, truth), @loss.of(recorded.blend, truth)),
+          @loss.of(value, truth),
+          @loss.of(recorded.blend, truth),
         )
       } else {
         identical(@tally(name), before.tally(name))
@@ -157,11 +169,36 @@ pub fn Panel.score(edit self, round: Int, truth: F64) fails Refusal {
   closed = @close(round)
   blend_loss = @loss.of(closed.blend, truth)
   @rounds_scored += 1
-  @blend_loss += blend_loss
+  @blend_loss = add_loss(@blend_loss, blend_loss)
   losses = closed.predictions.map((_, value) => @loss.of(value, truth))
   @weights.learn(closed.predictions.keys(), losses)
-  for name, value in closed.predictions {
-    @tallies[name] = @tally(name).with_round(@loss.of(value, truth), blend_loss)
+  charge(edit @tallies, closed, truth, @loss)
+  prove every name, tally in @tallies { tally.fits(@rounds_scored, @blend_loss) } by {
+    scoring.stays_within(before.tally(name).blend_loss, before.blend_loss, blend_loss)
+    cases closed.predictions.has(name)
+  }
+}
+
+// Adds a round to the tally of each predictor that took part in it.
+fn charge(edit tallies: Map<Text, Tally>, round: Round, truth: F64, loss: Loss) {
+  claim every name: Text {
+    if round.predictions.get(name) is some(value) {
+      tallies.get(name) is some(tally)
+        and is_charged(
+          (old tallies).get(name) else no_rounds,
+          tally,
+          loss.of(value, truth),
+          loss.of(round.blend, truth),
+        )
+    } else {
+      identical(tallies.get(name), (old tallies).get(name))
+    }
+  }
+
+  blend_loss = loss.of(round.blend, truth)
+  for name, value in round.predictions {
+    tally = tallies.get(name) else no_rounds
+    tallies[name] = tally.with_round(loss.of(value, truth), blend_loss)
   }
 }
 
@@ -191,7 +228,7 @@ pub fn Panel.recorded(self, round: Int) -> read Round? { @pending.get(round) }
 pub fn Panel.open_rounds(self) -> List<Int> { @pending.keys().sorted() }
 
 // Returns a predictor's totals, which are all zero until one of its rounds is scored.
-pub fn Panel.tally(self, name: Str) -> Tally { @tallies.get(name) else scoring.no_rounds }
+pub fn Panel.tally(self, name: Str) -> Tally { @tallies.get(name) else no_rounds }
 
 pub fn Panel.report(self) -> Report {
   names = @tallies.keys()

@@ -36,6 +36,7 @@ fn Weights.logs_of(self, names: [Text]) -> List<F64> {
 pub fn Weights.learn(edit self, names: [Text], losses: [F64]) {
   require names.size == losses.size, names.size > 0
 
+  claim names.all(name => @logs.has(name))
   claim every name: Text {
     names.has(name) or identical(@logs.get(name), (old @logs).get(name))
   }

@@ -1,6 +1,6 @@
 import json
 import ../helpers { offer, play }
-import ../panel { Panel }
+import ../panel { Panel, Tally }
 
 // Round 1 is still open, and rounds 2 to 21 are scored.
 fn busy_panel() -> Panel {
@@ -37,4 +37,60 @@ test "a damaged copy is refused" {
   saved = json.encode(busy_panel())
   expect saved.contains(sound)
   expect json.decode<Panel>(saved.replace(sound, damaged)) fails json.Error { .. }
+}
+
+// The first release wrote this, after scoring round 1 with a truth of 12 and opening round 2.
+const first_release =
+  `{"loss":"squared","weights":{"tuner":{"horizon":100,"total_gap":0,"last_gap":30,"peak":60},`
+    + `"logs":{"a":0.6931471805599453,"b":-999.30685281944}},`
+    + `"rounds_opened":2,"pending":[[2,{"predictions":{"a":1,"b":2},"blend":1}]],`
+    + `"rounds_scored":1,"blend_loss":9,`
+    + `"tallies":{"a":{"rounds":1,"loss":4,"blend_loss":9},"b":{"rounds":1,"loss":64,"blend_loss":9}}}`
+
+test "a copy from the first release is restored" {
+  var panel = json.decode<Panel>(first_release)
+  expect panel.tally("b") == Tally { rounds: 1, loss: 64.0, blend_loss: 9.0 }
+  panel.score(2, 4.0)
+  expect panel.tally("b") == Tally { rounds: 2, loss: 68.0, blend_loss: 18.0 }
+}
+
+test "a copy that contradicts itself is refused" {
+  (sound, damaged) = each(
+    // The blend of round 2 is outside its predictions.
+    (`"blend":1}`, `"blend":99}`),
+    (`"blend":1}`, `"blend":0.5}`),
+
+    // Of the two rounds, one is still open, and the other is in the tallies.
+    (`"rounds_scored":1`, `"rounds_scored":-5`),
+    (`"rounds_scored":1`, `"rounds_scored":0`),
+    (`"rounds_scored":1`, `"rounds_scored":2`),
+    (`"rounds_scored":1`, `"rounds_scored":9223372036854775807`),
+
+    // A total is impossible, or is more than the panel's.
+    (`"blend_loss":9,`, `"blend_loss":-9,`),
+    (`"blend_loss":9,`, `"blend_loss":"Infinity",`),
+    (`"a":{"rounds":1`, `"a":{"rounds":-1`),
+    (`"a":{"rounds":1`, `"a":{"rounds":0`),
+    (`"a":{"rounds":1`, `"a":{"rounds":2`),
+    (`"loss":4,`, `"loss":-4,`),
+    (`"loss":4,`, `"loss":"NaN",`),
+    (`"loss":4,`, `"loss":"Infinity",`),
+    (`"loss":4,"blend_loss":9`, `"loss":4,"blend_loss":-9`),
+    (`"loss":4,"blend_loss":9`, `"loss":4,"blend_loss":10`),
+
+    // A member has a tally and no weight, or a weight and no tally.
+    (`,"b":-999.30685281944`, ""),
+    (`"logs":{`, `"logs":{"c":0,`),
+  )
+
+  expect first_release.contains(sound)
+  expect json.decode<Panel>(first_release.replace(sound, damaged)) fails json.Error { .. }
+}
+
+test "a copy with no scored rounds has no loss, and one with no members has no scored rounds" {
+  var panel = Panel.new()
+  panel.discard(offer(edit panel, [("a", 1.0)]).round)
+  field = each("rounds_scored", "blend_loss")
+  damaged = json.encode(panel).replace("\"{field}\":0", "\"{field}\":1")
+  expect json.decode<Panel>(damaged) fails json.Error { .. }
 }
