@@ -39,6 +39,7 @@ pub type Refusal =
   | bad_truth
   | never_opened(Int)
   | already_closed(Int)
+  | out_of_rounds  // Only a damaged copy can have counted this far.
 
 pub Refusal is Shown {
   fn text(self) -> Text {
@@ -48,6 +49,7 @@ pub Refusal is Shown {
       :bad_truth => "the truth isn't {range}"
       :never_opened(round) => "round {round} was never opened"
       :already_closed(round) => "round {round} was already scored or discarded"
+      :out_of_rounds => "every round number has been used"
     }
   }
 }
@@ -95,8 +97,9 @@ pub fn Panel.new(loss: Loss = :squared, horizon: Horizon = 100) -> Panel {
 // abstains, and a new name joins the panel. With no predictions, it opens nothing and returns none.
 pub fn Panel.open(edit self, take predictions: Map<Text, F64>) -> Forecast? fails Refusal {
   spec offered = old predictions
+  spec has_no_number = old @rounds_opened == Int.max_value() and not offered.is_empty()
 
-  claim fails == offered.any((_, value) => not is_usable(value))
+  claim fails == (offered.any((_, value) => not is_usable(value)) or has_no_number)
   claim if succeeds { (result is none) == offered.is_empty() }
   claim if fails or offered.is_empty() { identical(self, old self) }
   claim if succeeds and result is some(forecast) {
@@ -122,6 +125,7 @@ pub fn Panel.open(edit self, take predictions: Map<Text, F64>) -> Forecast? fail
   }
 
   if predictions.is_empty() { return none }
+  if @rounds_opened == Int.max_value() { fail Refusal.out_of_rounds }
   blend = blending.blend(predictions.values(), @weights.shares(predictions.keys()))
   @rounds_opened += 1
   @pending[@rounds_opened] = Round { predictions, blend }

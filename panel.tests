@@ -46,6 +46,7 @@ test "a refusal says what was wrong" {
   expect "{Refusal.bad_truth}" == "the truth isn't a number from -1e+100 to 1e+100"
   expect "{Refusal.never_opened(7)}" == "round 7 was never opened"
   expect "{Refusal.already_closed(7)}" == "round 7 was already scored or discarded"
+  expect "{Refusal.out_of_rounds}" == "every round number has been used"
 }
 
 test "scoring charges each predictor and the blend their loss" {

@@ -94,3 +94,76 @@ test "a copy with no scored rounds has no loss, and one with no members has no s
   damaged = json.encode(panel).replace("\"{field}\":0", "\"{field}\":1")
   expect json.decode<Panel>(damaged) fails json.Error { .. }
 }
+
+const extremes: List<Text> = [
+  "0",
+  "1",
+  "-1",
+  "5e-324",
+  "1e100",
+  "1e300",
+  "1.7976931348623157e308",
+  "-1.7976931348623157e308",
+  "9223372036854775806",
+  "9223372036854775807",
+  `"NaN"`,
+]
+
+// Replaces some of the numbers in a saved copy. Each edit has a number's position, and its new
+// text.
+fn with_numbers(saved: Str, edits: [(Int, Text)]) -> Text {
+  var damaged = "", position = 0
+  for at, piece in saved.split(':').list() {
+    if at > 0 { damaged.add(":") }
+    end = piece.find_in(ascii_set(",}")) else 0
+    if piece[..end].to_float() is none {
+      damaged.add(piece)
+      continue
+    }
+
+    damaged.add((edits.first_where(((place, _)) => place == position)?.1 else piece[..end]))
+    damaged.add(piece[end..])
+    position += 1
+  }
+
+  damaged
+}
+
+// Plays rounds with large and small losses, and saves the panel after each.
+fn expect_to_work(take panel: Panel) {
+  var restored = panel
+  for round in restored.open_rounds() { restored.score(round, 1e100) }
+  for truth in [0.0, 1.0, -1e100, 1e100, 3.0] {
+    if restored.rounds_opened == Int.max_value() {
+      expect offer(edit restored, [("a", 1.0)]) fails :out_of_rounds
+      return
+    }
+
+    blend = play(edit restored, [("a", 1.0), ("b", truth / 2.0), ("c", 2.0)], truth)
+    expect min(truth / 2.0, 1.0) <= blend <= max(truth / 2.0, 2.0)
+    expect restored.report().members.sum(member => member.weight).is_near(1.0, 1e-12)
+    expect json.decode<Panel>(json.encode(restored)) == restored
+  }
+}
+
+// How many numbers follow a name in `first_release`.
+const numbers = 18
+
+expect with_numbers(first_release, [(numbers - 1, "7")]) != first_release
+expect with_numbers(first_release, [(numbers, "7")]) == first_release
+
+test "a copy with any one or two numbers damaged is refused, or works" {
+  first = each(0..numbers)
+  second = each(first..numbers)
+  damaged = with_numbers(first_release, [(first, each(extremes)), (second, each(extremes))])
+  if json.try_decode<Panel>(damaged) is some(panel) { expect_to_work(panel) }
+}
+
+test "a panel that has used every round number refuses to open another" {
+  last = Int.max_value()
+  var panel = json.decode<Panel>(first_release.replace(`opened":2`, "opened\":{last - 1}"))
+  expect offer(edit panel, [("a", 1.0)]).round == last
+  expect offer(edit panel, [("a", 1.0)]) fails :out_of_rounds
+  expect panel.open(Map()) is none
+  panel.score(last, 1.0)
+}
