@@ -9,6 +9,8 @@ pub type Share = F64 where 0.0 <= it <= 1.0
 // Whether a number may be a prediction or a truth. NaN and the infinities may not.
 pub fn is_usable(value: F64) -> Bool { -max_magnitude <= value <= max_magnitude }
 
+claim every value: F64 { is_usable(value) == (value.abs() <= 1e100) }
+
 // Returns the weighted mean of the values, given shares that add up to 1.
 pub fn blend(values: [F64], shares: [Share]) -> F64 {
   require values.size == shares.size, values.size > 0

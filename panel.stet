@@ -82,6 +82,8 @@ pub Round is Json
 // The horizon is about how many rounds you expect a predictor to stay the best. A shorter one
 // follows a new leader sooner, and a longer one is steadier when the data is noisy.
 pub fn Panel.new(loss: Loss = :squared, horizon: Horizon = 100) -> Panel {
+  claim result.rounds_opened == 0 and result.has_totals(loss, 0, 0.0)
+
   Panel {
     loss,
     weights: Weights.new(horizon),
@@ -229,12 +231,40 @@ fn Panel.close(edit self, round: Int) -> Round {
 pub fn Panel.recorded(self, round: Int) -> read Round? { @pending.get(round) }
 
 // Returns the numbers of the rounds that are waiting for their truth, oldest first.
-pub fn Panel.open_rounds(self) -> List<Int> { @pending.keys().sorted() }
+pub fn Panel.open_rounds(self) -> List<Int> {
+  claim every round: Int { result.has(round) == (@recorded(round) is not none) }
+  claim every at in 1..result.size { result[at - 1] < result[at] }
+
+  @pending.keys().sorted()
+}
 
 // Returns a predictor's totals, which are all zero until one of its rounds is scored.
-pub fn Panel.tally(self, name: Str) -> Tally { @tallies.get(name) else no_rounds }
+pub fn Panel.tally(self, name: Str) -> Tally {
+  claim @tallies.has(name)
+    or (result.rounds == 0 and result.loss == 0.0 and result.blend_loss == 0.0)
+
+  @tallies.get(name) else no_rounds
+}
 
 pub fn Panel.report(self) -> Report {
+  claim result.rounds_scored == @rounds_scored and identical(result.blend_loss, @blend_loss)
+
+  // It lists everyone who has had a round scored, once, with their own tally, and nobody else.
+  claim every name: Text {
+    result.members.any(member => member.name == name) == (@tally(name).rounds > 0)
+  }
+
+  claim every at, member in result.members {
+    every earlier in 0..at { result.members[earlier].name != member.name }
+  }
+
+  claim every member in result.members { identical(member.tally, @tally(member.name)) }
+
+  // No member's figures are impossible, or more than the whole panel's.
+  claim every member in result.members {
+    member.tally.fits(result.rounds_scored, result.blend_loss) and 0.0 <= member.weight <= 1.0
+  }
+
   names = @tallies.keys()
   shares = @weights.shares(names)
   members = List.filled_by(names.size, at => {
@@ -242,4 +272,9 @@ pub fn Panel.report(self) -> Report {
   })
 
   Report { rounds_scored: @rounds_scored, blend_loss: @blend_loss, members }
+}
+
+// Lets proved.stet speak of the private totals.
+internal spec fn Panel.has_totals(self, loss: Loss, rounds_scored: Int, blend_loss: F64) -> Bool {
+  @loss == loss and @rounds_scored == rounds_scored and identical(@blend_loss, blend_loss)
 }

@@ -1,5 +1,6 @@
 // Rules about several calls. This file is only here for its proofs, and users can't import it.
-import ./panel { Panel }
+import ./blending { is_usable }
+import ./panel { Horizon, Loss, Panel }
 
 pub type Call = open(Map<Text, F64>) | score(Int, F64) | discard(Int)
 
@@ -26,6 +27,49 @@ pub fn keep_open(edit panel: Panel, round: Int, calls: [Call]) {
   claim identical(panel.recorded(round), (old panel).recorded(round))
 
   for call in calls { make(edit panel, call) }
+}
+
+// After any calls on a new panel, its report agrees with books that were kept beside it, both in
+// all and for any one name. The books use none of the package's arithmetic.
+pub fn is_reported_right(loss: Loss, horizon: Horizon, calls: [Call], name: Text) -> Bool {
+  claim result
+
+  var panel = Panel.new(loss, horizon)
+  var all_rounds = 0, all_blend_loss = 0.0
+  var rounds = 0, own_loss = 0.0, blend_loss = 0.0
+  for call in calls {
+    invariant panel.has_totals(loss, all_rounds, all_blend_loss)
+    invariant panel.tally(name).rounds == rounds
+    invariant identical(panel.tally(name).loss, own_loss)
+    invariant identical(panel.tally(name).blend_loss, blend_loss)
+
+    if call is :score(round, truth)
+        and is_usable(truth)
+        and panel.recorded(round) is some(recorded) {
+      all_rounds += 1
+      all_blend_loss += cost(loss, recorded.blend - truth)
+      if recorded.predictions.get(name) is some(value) {
+        rounds += 1
+        own_loss += cost(loss, value - truth)
+        blend_loss += cost(loss, recorded.blend - truth)
+      }
+    }
+
+    make(edit panel, call)
+  }
+
+  report = panel.report()
+  if report.rounds_scored != all_rounds or report.blend_loss != all_blend_loss { return false }
+  member = report.members.first_where(member => member.name == name) else return rounds == 0
+  rounds > 0
+    and member.tally.rounds == rounds
+    and member.tally.loss == own_loss
+    and member.tally.blend_loss == blend_loss
+    and member.tally.regret() == blend_loss - own_loss
+}
+
+fn cost(loss: Loss, miss: F64) -> F64 {
+  if loss == :squared { miss.abs() * miss.abs() } else { miss.abs() }
 }
 
 fn closes(call: Call, round: Int) -> Bool {

@@ -1,9 +1,16 @@
 // Measures predictions against the truth, and keeps the totals.
 
+import ./blending { is_usable }
+
 // How much a miss costs. Squared loss punishes large misses most, and suits forecasts of a mean.
 pub type Loss = squared | absolute
 
 pub fn Loss.of(self, prediction: F64, truth: F64) -> F64 {
+  // Nobody gains by a miss, or pays for being exactly right.
+  claim if is_usable(prediction) and is_usable(truth) {
+    result >= 0.0 and (prediction != truth or result == 0.0)
+  }
+
   miss = (prediction - truth).abs()
   match self {
     :squared => miss * miss
@@ -58,4 +65,13 @@ pub fn Tally.with_round(self, loss: F64, blend_loss: F64) -> Tally {
 }
 
 // How much more the blend lost than the member did. It's negative if the blend did better.
-pub fn Tally.regret(self) -> F64 { @blend_loss - @loss }
+pub fn Tally.regret(self) -> F64 {
+  claim identical(result, @blend_loss - @loss)
+  claim if is_total(@loss) and is_total(@blend_loss) {
+    result.is_finite()
+      and (result < 0.0) == (@blend_loss < @loss)
+      and (result > 0.0) == (@blend_loss > @loss)
+  }
+
+  @blend_loss - @loss
+}
