@@ -8,7 +8,7 @@
 ## Rules that must always hold
 1. The blend is never below the lowest prediction that I offered, or above the highest.
 2. A round with no predictions gives no answer, and any round with usable ones gives one.
-3. A predictor that sits a round out is charged nothing, and its weight doesn't move.
+3. A predictor that sits a round out is charged nothing, and its weight doesn't move. The report gives that weight as a part of the whole, which only a newcomer changes. Then every abstainer's part shrinks by the same factor, whatever was predicted and whatever the truth was.
 4. No round is scored twice.
 5. A round is scored against the predictions and the blend from when I opened it, whatever has happened since.
 6. A call that's refused changes nothing.

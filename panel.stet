@@ -116,6 +116,13 @@ pub fn Panel.open(edit self, take predictions: Map<Text, F64>) -> Forecast? fail
       and identical(recorded.blend, forecast.blend)
   }
 
+  claim if succeeds and result is some(forecast) {
+    identical(
+      forecast.blend,
+      blending.blend(offered.values(), (old @weights).shares(offered.keys())),
+    )
+  }
+
   claim every other: Int {
     other == old @rounds_opened + 1 or identical(@recorded(other), (old self).recorded(other))
   }
@@ -274,7 +281,9 @@ pub fn Panel.report(self) -> Report {
   Report { rounds_scored: @rounds_scored, blend_loss: @blend_loss, members }
 }
 
-// Lets proved.stet speak of the private totals.
+// These let proved.stet speak of the private fields.
+internal spec fn Panel.stored_weights(self) -> Weights { @weights }
+
 internal spec fn Panel.has_totals(self, loss: Loss, rounds_scored: Int, blend_loss: F64) -> Bool {
   @loss == loss and @rounds_scored == rounds_scored and identical(@blend_loss, blend_loss)
 }

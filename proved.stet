@@ -1,6 +1,7 @@
 // Rules about several calls. This file is only here for its proofs, and users can't import it.
 import ./blending { is_usable }
 import ./panel { Horizon, Loss, Panel }
+import ./weighting { shares_ignore_others }
 
 pub type Call = open(Map<Text, F64>) | score(Int, F64) | discard(Int)
 
@@ -27,6 +28,25 @@ pub fn keep_open(edit panel: Panel, round: Int, calls: [Call]) {
   claim identical(panel.recorded(round), (old panel).recorded(round))
 
   for call in calls { make(edit panel, call) }
+}
+
+// Predictors who sit a round out are blended with each other exactly as they would have been if it
+// hadn't been scored, even if newcomers joined in it.
+pub fn are_blended_alike(
+  panel: Panel,
+  round: Int,
+  truth: F64,
+  predictions: Map<Text, F64>,
+) -> Bool {
+  require panel.recorded(round) is some(recorded)
+    and predictions.all((name, _) => not recorded.predictions.has(name))
+
+  claim if succeeds { result }
+
+  var unscored = copy panel, scored = copy panel
+  scored.score(round, truth)
+  proof shares_ignore_others(unscored.stored_weights(), scored.stored_weights(), predictions.keys())
+  unscored.open(predictions)?.blend == scored.open(predictions)?.blend
 }
 
 // After any calls on a new panel, its report agrees with books that were kept beside it, both in

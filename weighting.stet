@@ -23,6 +23,19 @@ pub fn Weights.shares(self, names: [Text]) -> List<Share> {
   to_shares(@logs_of(names))
 }
 
+// A round's shares depend on the weights of those who take part in it, and on nobody else's.
+pub proof fn shares_ignore_others(a: Weights, b: Weights, names: [Text]) {
+  require every name in names { identical(a.logs.get(name), b.logs.get(name)) }
+
+  claim identical(a.shares(names), b.shares(names))
+
+  prove identical(
+    names.filter_map(name => a.logs.get(name)),
+    names.filter_map(name => b.logs.get(name)),
+  )
+  prove identical(a.logs_of(names), b.logs_of(names))
+}
+
 // A newcomer has the mean weight of the members beside it, which gives it an equal share of the
 // round however the weight lies between them and any abstainers.
 fn Weights.logs_of(self, names: [Text]) -> List<F64> {

@@ -31,6 +31,13 @@ test "an abstainer keeps its weight and its tally" {
   expect weight(panel, "b") < weight(before, "b") / 100.0
 }
 
+test "a newcomer takes the same part of an abstainer's weight, whoever wins its round" {
+  var panel = Panel.new()
+  _ = play(edit panel, [("a", 1.0), ("b", 1.0)], 1.0)
+  _ = play(edit panel, [("a", 0.0), ("new", 10.0)], each(0.0, 5.0, 10.0))
+  expect weight(panel, "b").is_near(1.0 / 3.0, 1e-12)
+}
+
 test "a newcomer has an equal share of its round, whoever abstains" {
   var panel = seasoned()
   for _ in 0..200 {

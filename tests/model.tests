@@ -1,7 +1,7 @@
 // Compares a Panel with plain versions of its bookkeeping and of its arithmetic.
 import json
 import random
-import ../helpers { play, weight }
+import ../helpers { offer, play, weight }
 import ../panel { Horizon, Loss, Panel, Tally }
 
 // With few names and few values, steps often overlap and tie. The last two values are refused.
@@ -34,6 +34,7 @@ fn tally_of(name: Str, scored: [Opened], loss: Loss) -> Tally {
 
 test "any calls agree with a plain history" (loss: Loss, horizon: Horizon, steps: List<Step>) {
   var panel = Panel.new(loss, horizon), history = List<Opened>(), scored = List<Opened>()
+  var whole = 0.0
   for step in steps {
     before = panel
     match step {
@@ -57,7 +58,7 @@ test "any calls agree with a plain history" (loss: Loss, horizon: Horizon, steps
           panel.score(round, values[truth])
           history[round - 1].is_open = false
           scored.push(Opened { ..history[round - 1], truth: values[truth] })
-          expect_abstainers_unmoved(before, panel, history[round - 1].predictions)
+          expect_abstainers_uncharged(before, panel, history[round - 1].predictions, edit whole)
         } else {
           expect panel.score(round, values[truth]) fails _
           expect panel == before
@@ -82,18 +83,50 @@ test "any calls agree with a plain history" (loss: Loss, horizon: Horizon, steps
     expect panel.open_rounds().size == history.count(round => round.is_open)
     expect scored.is_empty() or report.members.sum(member => member.weight).is_near(1.0, 1e-12)
     for member in report.members { expect member.tally == tally_of(member.name, scored, loss) }
+    expect_weights_are_shares(panel)
+
+    var first_scored = Set<Text>()
+    for round in scored { first_scored.extend(round.predictions.keys()) }
+    expect report.members.map(member => member.name) == first_scored.keys()
     for name in Name.all {
       expect panel.tally(name.name) == tally_of(name.name, scored, loss)
     }
   }
 }
 
-// A newcomer takes its part of the whole from everyone, so those rounds are left out.
-fn expect_abstainers_unmoved(before: Panel, after: Panel, predictions: Map<Text, F64>) {
-  if after.report().members.size > before.report().members.size { return }
-  for member in before.report().members {
+// Each newcomer adds to the whole, so every abstainer's part of it shrinks by one factor, whatever
+// was predicted. `whole` is the total weight, where each of the first members started with 1.
+fn expect_abstainers_uncharged(
+  before: Panel,
+  after: Panel,
+  predictions: Map<Text, F64>,
+  edit whole: F64,
+) {
+  members = before.report().members
+  present = members.filter(member => predictions.has(member.name))
+  newcomer = if present.is_empty() {
+    1.0
+  } else {
+    whole * present.sum(member => member.weight) / F64(present.size)
+  }
+
+  grown = whole + F64(predictions.size - present.size) * newcomer
+  for member in members {
     if predictions.has(member.name) { continue }
-    expect weight(after, member.name).is_near(member.weight, 1e-9)
+    expected = member.weight * whole / grown
+    expect weight(after, member.name).is_near(expected, 1e-9 * expected + 1e-300)
+  }
+
+  whole = grown
+}
+
+// A member's weight in the report is its share of a round in which everyone predicts.
+fn expect_weights_are_shares(panel: Panel) {
+  members = panel.report().members
+  for member in members {
+    var trial = copy panel
+    offers = members.map(other => (other.name, if other.name == member.name { 1.0 } else { 0.0 }))
+    expect offer(edit trial, offers).blend == member.weight
   }
 }
 
