@@ -42,7 +42,7 @@ The blend is the weighted mean of the predictions. Scoring moves weight only amo
 2. The rate is tuned as in AdaHedge, with a fading memory and a limit on what one freak round counts for. tuning.stet has the details.
 3. Each weight is multiplied by e^(−rate × loss), and they're scaled back to the total that they had.
 
-The blend aims to do about as well as the best predictor of the moment. If yours are all equally good and err independently, a plain average does better.
+The blend aims to do about as well as the best predictor of the moment. If yours err independently and are about as good as each other, a plain average does better, and they needn't be equally good for that. With noise of 2, 3, 3, 4 and 6, over 1000 rounds, the blend's mean squared error is 3.7, the plain average's is 3.0 and the best predictor's is 4.
 
 ## What's proved
 - The blend lies between the lowest and highest predictions offered. (The mean is held to that range, against rounding. That it's the right mean is only tested.)

@@ -69,6 +69,25 @@ test "the blend beats both of two predictors that err on opposite sides" {
   expect panel.report().members.all(member => member.tally.regret() < 0.0)
 }
 
+// README.md gives these figures.
+test "a plain average beats the blend of independent predictors that differ a little" {
+  rounds = 1000
+  runs = 20
+  var blend_loss = 0.0, average_loss = 0.0
+  for seed in 0..runs {
+    var panel = Panel.new(), rng = random.new(u64(seed))
+    for _ in 0..rounds {
+      var offers = List<(Text, F64)>()
+      for at, spread in [2.0, 3.0, 3.0, 4.0, 6.0] { offers.push(("m{at}", spread * rng.normal())) }
+      average_loss += (offers.sum(offer => offer.1) / 5.0).powi(2)
+      blend_loss += play(edit panel, offers, 0.0).powi(2)
+    }
+  }
+
+  expect (blend_loss / F64(runs * rounds)).is_near(3.7, 0.1)
+  expect (average_loss / F64(runs * rounds)).is_near(3.0, 0.1)
+}
+
 test "predictors that take turns at winning don't lure the blend into chasing them" {
   var panel = Panel.new()
   for round in 0..1000 {
