@@ -102,6 +102,10 @@ pub fn Panel.open(edit self, take predictions: Map<Text, F64>) -> Forecast? fail
   spec has_no_number = old @rounds_opened == Int.max_value() and not offered.is_empty()
 
   claim fails == (offered.any((_, value) => not is_usable(value)) or has_no_number)
+  claim if fails Refusal.bad_prediction(name) {
+    offered.get(name) is some(value) and not is_usable(value)
+  }
+
   claim if succeeds { (result is none) == offered.is_empty() }
   claim if fails or offered.is_empty() { identical(self, old self) }
   claim if succeeds and result is some(forecast) {
@@ -148,6 +152,9 @@ pub fn Panel.score(edit self, round: Int, truth: F64) fails Refusal {
 
   claim fails == (before.recorded(round) is none or not is_usable(truth))
   claim if fails { identical(self, before) }
+  claim (fails :bad_truth) == not is_usable(truth)
+  claim if fails :never_opened(named) { named == round and not before.has_opened(round) }
+  claim if fails :already_closed(named) { named == round and before.has_opened(round) }
   claim if succeeds {
     @recorded(round) is none and @rounds_scored == before.rounds_scored + 1
   }
@@ -219,6 +226,8 @@ fn charge(edit tallies: Map<Text, Tally>, round: Round, truth: F64, loss: Loss) 
 pub fn Panel.discard(edit self, round: Int) fails Refusal {
   claim fails == ((old self).recorded(round) is none)
   claim if fails { identical(self, old self) }
+  claim if fails :never_opened(named) { named == round and not @has_opened(round) }
+  claim if fails :already_closed(named) { named == round and @has_opened(round) }
   claim @recorded(round) is none
   claim every other: Int {
     other == round or identical(@recorded(other), (old self).recorded(other))
@@ -228,6 +237,8 @@ pub fn Panel.discard(edit self, round: Int) fails Refusal {
 
   _ = @close(round)
 }
+
+spec fn Panel.has_opened(self, round: Int) -> Bool { 1 <= round <= @rounds_opened }
 
 fn Panel.close(edit self, round: Int) -> Round {
   if not (1 <= round <= @rounds_opened) { fail Refusal.never_opened(round) }

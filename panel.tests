@@ -1,5 +1,7 @@
 import ./helpers { offer, play }
 
+expect Panel.new() == Panel.new(:squared, horizon: 100)
+
 test "the first round is a plain average, and is recorded" {
   var panel = Panel.new()
   expect offer(edit panel, [("a", 10.0), ("b", 20.0)]) == Forecast { round: 1, blend: 15.0 }

@@ -56,7 +56,7 @@ test "the blend loses little more than an oracle does" {
 
 test "the unit of measurement makes no difference" {
   loss = each(Loss.all)
-  scaled = loss_over_oracle(:changing_leader, loss, 1, unit: each(1e-60, 1e60))
+  scaled = loss_over_oracle(:changing_leader, loss, 1, unit: each(1e-140, 1e-60, 1e60, 1e97))
   expect scaled.is_near(loss_over_oracle(:changing_leader, loss, 1), 1e-6)
 }
 

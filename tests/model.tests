@@ -189,17 +189,19 @@ fn Entry.shrunk_log(self, rate: F64) -> F64 {
 
 test "the blends agree with plain arithmetic" {
   loss = each(Loss.all)
-  horizon = each(1, 10, 100)
+  horizon = each(1, 10, 100, 5000)
+  truth_spread = each(0.0, 10.0)
   var rng = random.new(each(1, 2, 3))
   var panel = Panel.new(loss, horizon), plain = Plain { horizon: F64(horizon) }
   for round in 0..300 {
+    truth = truth_spread * rng.normal()
     var offers = List<(Text, F64)>()
     for member in 0..3 + round / 100 {
       spread = F64(1 + (member + round / 60) % 3)
-      if rng.chance(0.8) { offers.push(("m{member}", spread * rng.normal())) }
+      if rng.chance(0.8) { offers.push(("m{member}", truth + spread * rng.normal())) }
     }
 
     if offers.is_empty() { continue }
-    expect play(edit panel, offers, 0.0).is_near(plain.play(offers, 0.0, loss), 1e-6)
+    expect play(edit panel, offers, truth).is_near(plain.play(offers, truth, loss), 1e-6)
   }
 }
