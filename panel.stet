@@ -7,7 +7,7 @@ pub module
 
 import json { Json }
 import ./blending { is_usable, max_magnitude }
-import ./scoring { add_loss, is_charged, is_total, no_rounds }
+import ./scoring { check_total, is_charged, is_total, no_rounds }
 import ./tuning
 import ./weighting { Weights }
 
@@ -189,7 +189,8 @@ pub fn Panel.score(edit self, round: Int, truth: F64) fails Refusal {
   closed = @close(round)
   blend_loss = @loss.of(closed.blend, truth)
   @rounds_scored += 1
-  @blend_loss = add_loss(@blend_loss, blend_loss)
+  @blend_loss += blend_loss
+  check_total(@blend_loss)
   losses = closed.predictions.map((_, value) => @loss.of(value, truth))
   @weights.learn(closed.predictions.keys(), losses)
   charge(edit @tallies, closed, truth, @loss)
@@ -204,6 +205,7 @@ fn charge(edit tallies: Map<Text, Tally>, round: Round, truth: F64, loss: Loss) 
   claim every name: Text {
     if round.predictions.get(name) is some(value) {
       tallies.get(name) is some(tally)
+        and is_total(tally.loss)
         and is_charged(
           (old tallies).get(name) else no_rounds,
           tally,
@@ -217,8 +219,9 @@ fn charge(edit tallies: Map<Text, Tally>, round: Round, truth: F64, loss: Loss) 
 
   blend_loss = loss.of(round.blend, truth)
   for name, value in round.predictions {
-    tally = tallies.get(name) else no_rounds
-    tallies[name] = tally.with_round(loss.of(value, truth), blend_loss)
+    edit tally = tallies.get_or_insert(name, no_rounds)
+    tally = tally.with_round(loss.of(value, truth), blend_loss)
+    check_total(tally.loss)
   }
 }
 

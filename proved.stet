@@ -88,6 +88,7 @@ pub fn is_reported_right(loss: Loss, horizon: Horizon, calls: [Call], name: Text
     and member.tally.regret() == blend_loss - own_loss
 }
 
+// This repeats `Loss.of` on purpose, so that a slip there can't change the books too.
 fn cost(loss: Loss, miss: F64) -> F64 {
   if loss == :squared { miss.abs() * miss.abs() } else { miss.abs() }
 }

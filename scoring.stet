@@ -23,10 +23,8 @@ pub fn is_total(sum: F64) -> Bool { sum >= 0.0 and sum.is_finite() }
 
 // A loss is at most 4e200, so adding one to even the largest F64 leaves it finite. The prover
 // doesn't follow numbers that large, so that's checked here.
-pub fn add_loss(total: F64, loss: F64) -> F64 {
-  sum = total + loss
+pub fn check_total(sum: F64) {
   if not is_total(sum) { panic("a total loss overflowed") }
-  sum
 }
 
 // Rounding never takes a part of a total above the whole, whether or not the part gets a new loss.
@@ -42,7 +40,7 @@ pub data Tally { rounds: Int, loss: F64, blend_loss: F64 }
 pub const no_rounds = Tally { rounds: 0, loss: 0.0, blend_loss: 0.0 }
 
 // Whether this could be a member's tally in a panel that has these totals.
-pub fn Tally.fits(self, rounds: Int, blend_loss: F64) -> Bool {
+internal fn Tally.fits(self, rounds: Int, blend_loss: F64) -> Bool {
   1 <= @rounds <= rounds and is_total(@loss) and 0.0 <= @blend_loss <= blend_loss
 }
 
@@ -51,17 +49,12 @@ pub spec fn is_charged(before: Tally, after: Tally, loss: F64, blend_loss: F64) 
   after.rounds == before.rounds + 1
     and identical(after.loss, before.loss + loss)
     and identical(after.blend_loss, before.blend_loss + blend_loss)
-    and is_total(after.loss)
 }
 
 pub fn Tally.with_round(self, loss: F64, blend_loss: F64) -> Tally {
   claim is_charged(self, result, loss, blend_loss)
 
-  Tally {
-    rounds: @rounds + 1,
-    loss: add_loss(@loss, loss),
-    blend_loss: add_loss(@blend_loss, blend_loss),
-  }
+  Tally { rounds: @rounds + 1, loss: @loss + loss, blend_loss: @blend_loss + blend_loss }
 }
 
 // How much more the blend lost than the member did. It's negative if the blend did better.
