@@ -32,27 +32,34 @@ demo/main.stet is a longer example, with abstentions, a newcomer and a leader th
 | `tally(name)` | Gives a member's loss and the blend's, over the rounds that it predicted in. `regret()` is negative if the blend did better. |
 | `open_rounds()`, `recorded(round)` | List the open rounds, and give one's predictions and blend. |
 
-A call fails with a `Refusal` if its round isn't open, or if a number isn't usable: NaN, or beyond ±1e100, where sums of squared losses could overflow. `open` and `score` take time in proportion to the round's predictions, about 3 µs together for ten.
+A call fails with a `Refusal` if its round isn't open, or if a number isn't usable: NaN, or beyond ±1e100, where sums of squared losses could overflow. `open` also fails if the round numbers have run out, which only a damaged saved copy can bring about. `open` and `score` take time in proportion to the round's predictions, about 3 µs together for ten.
 
 `json.encode(demand)` saves a panel with its open rounds, and `json.decode<Panel>(saved)` restores it. Save before you hand out a round's number, since an older copy would use that number again.
+
+A copy is refused if a field is missing or out of range, or if it contradicts itself: a blend outside its round's predictions, more rounds scored than were closed, a tally that's negative or more than the panel's totals, or a member that lacks a weight or a tally. There's no checksum, so damage that leaves a possible value, such as a changed weight, isn't noticed.
 
 ## How it learns
 The blend is the weighted mean of the predictions. Scoring moves weight only among the round's predictors, in three steps:
 1. One part in `horizon` of their weight is shared out evenly, so that a former leader can recover.
-2. The rate is tuned as in AdaHedge, with a fading memory and a limit on what one freak round counts for. tuning.stet has the details.
+2. The rate is tuned as in AdaHedge, with a fading memory and a limit on what one freak round counts for. It recovers from a run of huge losses even if some predictors are broken. tuning.stet has the details.
 3. Each weight is multiplied by e^(−rate × loss), and they're scaled back to the total that they had.
 
 The blend aims to do about as well as the best predictor of the moment. If yours err independently and are about as good as each other, a plain average does better, and they needn't be equally good for that. With noise of 2, 3, 3, 4 and 6, over 1000 rounds, the blend's mean squared error is 3.7, the plain average's is 3.0 and the best predictor's is 4.
 
 ## What's proved
 - The blend lies between the lowest and highest predictions offered. (The mean is held to that range, against rounding. That it's the right mean is only tested.)
-- A round with no predictions gives no answer, and one with usable predictions gives one.
-- Scoring a round leaves an abstainer's tally and stored weight exactly as they were. That its weight in the report stays the same too is only tested.
+- A round with no predictions gives no answer, and one with usable predictions gives one, unless the round numbers have run out.
+- Scoring a round leaves an abstainer's tally and stored weight exactly as they were. Those who sat it out are blended with each other just as they would have been, even if newcomers joined in it.
 - An open round can be scored with any usable truth. After that, scoring it again is refused, whatever calls come between.
-- A round records the predictions that were offered and the blend that was returned, and no call alters them while it's open.
-- Scoring adds one round to each of its predictors' tallies, with the loss of its recorded prediction and of the recorded blend. The formulas for the losses and the tallies are only tested.
+- A round records the predictions that were offered and the blend that was returned, and no call alters them while it's open. `open_rounds()` lists exactly the open ones, oldest first.
+- After any calls on a new panel, the report has the right count of scored rounds and the right total loss for the blend. It lists each predictor that has had a round scored, once, and nobody else. Each one's tally adds up the squared or absolute misses of its recorded predictions, and of the recorded blends, over just its own rounds. The sums are in floating point, in the order of scoring.
+- Regret is the blend's loss less the member's, and is negative exactly when the blend lost less. No loss is negative, and an exact prediction loses nothing.
 - A refused call changes nothing.
+- No run of calls leads to any of the contradictions for which a saved copy is refused.
 
-The proofs cover calls that return. That the arithmetic never gives a weight or a share that isn't a number is checked on every call, with a panic, and tested on extreme values.
+The proofs cover calls that return. That every weight, share and total stays a finite number is checked on every call, with a panic, and tested on extreme values.
 
-How the weights move, the report and saving are only tested: against plain models, and on simulated data with changing leaders, abstentions, newcomers and wild values. There's no proved bound on regret.
+## What's only tested
+- **How the weights move.** They're compared with a plain model, and tried on simulated data with changing leaders, abstentions, newcomers and wild values, and with runs of wrong truths while some predictors are stuck. There's no proved bound on regret.
+- **The weights in the report,** which are only proved to be from 0 to 1, and the order of its members. The weights are parts of a whole. An abstainer's stays the same, apart from rounding, unless a newcomer joins. Then every abstainer's shrinks by the same factor, whatever was predicted. With a and b at a half each, scoring a round of a and a newcomer leaves b at a third.
+- **Saving.** A restored panel equals the original. A sample copy, with any one or two of its named numbers replaced by extreme ones, is either refused or carries on without a panic.
