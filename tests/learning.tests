@@ -67,6 +67,15 @@ test "members that are far behind an absent leader are still told apart" {
   expect offer(edit panel, [("a", 0.0), ("b", 1.0)]).blend > 0.99
 }
 
+test "a broken predictor stays out of the blend when the leader abstains" {
+  var panel = Panel.new(each(Loss.all))
+  for _ in 0..1000 {
+    _ = play(edit panel, [("leader", 100.0), ("close", 101.0), ("broken", 1e6)], 100.0)
+  }
+
+  expect offer(edit panel, [("close", 101.0), ("broken", 1e6)]).blend == 101.0
+}
+
 test "a truth that comes late teaches the same as one that comes at once" {
   var prompt = seasoned(), late = seasoned()
   for n in 0..20 {
