@@ -76,6 +76,31 @@ test "a broken predictor stays out of the blend when the leader abstains" {
   expect offer(edit panel, [("close", 101.0), ("broken", 1e6)]).blend == 101.0
 }
 
+type Miss = Int where 0 <= it <= 1000
+type Span = Int where 1 <= it <= 1000
+type Exponent = Int where -90 <= it <= 90
+
+// The worse predictor always misses by over twice as much as the better one, and `other` does as it
+// likes. This holds at any rate, and however far both are behind.
+test "of two predictors, the one that always lost more counts for less" (
+  loss: Loss,
+  horizon: Span,
+  exponent: Exponent,
+  rounds: List<(Miss, Miss, Miss)>,
+) {
+  unit = 10.0.powi(exponent)
+  var panel = Panel.new(loss, horizon)
+  for (other, better, extra) in rounds {
+    misses = [("other", other), ("better", better), ("worse", 2 * better + 1 + extra)]
+    _ = play(edit panel, misses.map(((name, miss)) => (copy name, unit * F64(miss))), 0.0)
+
+    // Once it counts for nothing in the whole panel, it counts for next to nothing in the pair.
+    bound = if weight(panel, "worse") < 1e-12 { 0.001 } else { 0.5 }
+    pair = offer(edit panel, [("better", 0.0), ("worse", 1.0)])
+    expect pair.blend < bound
+  }
+}
+
 test "a truth that comes late teaches the same as one that comes at once" {
   var prompt = seasoned(), late = seasoned()
   for n in 0..20 {
