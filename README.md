@@ -42,7 +42,7 @@ A copy is refused if a field is missing or out of range, or if it contradicts it
 The blend is the weighted mean of the predictions. Scoring moves weight only among the round's predictors, in three steps:
 1. One part in `horizon` of their weight is shared out evenly, so that a former leader can recover.
 2. The rate is tuned as in AdaHedge, with a fading memory and a limit on what one freak round counts for. It recovers from a run of huge losses even if some predictors are broken. tuning.stet has the details.
-3. Each weight is multiplied by e^(−rate × loss), and they're scaled back to the total that they had.
+3. Each weight is multiplied by e^(−rate × loss), and they're scaled back to the total that they had. Those that fall too far behind for that are ranked by how much they lost.
 
 The blend aims to do about as well as the best predictor of the moment. If yours err independently and are about as good as each other, a plain average does better, and they needn't be equally good for that. With noise of 2, 3, 3, 4 and 6, over 1000 rounds, the blend's mean squared error is 3.7, the plain average's is 3.0 and the best predictor's is 4.
 

@@ -14,9 +14,11 @@ pub type Horizon = Int where it >= 1
 // No run gets near this limit, since a loss is at most 4e200.
 type Gap = F64 where 0.0 <= it <= 1e300
 
-// A weight that's shrunk by e to the power of this counts for nothing in an F64. Stopping here
-// keeps its logarithm small enough to go on learning with, even when the rate is infinite.
-const max_penalty = 1000.0
+// Beside the round's best, a weight that's shrunk by e to the power of this counts for nothing in
+// an F64.
+const large_penalty = 1000.0
+
+const smallest_excess = 5e-324
 
 // How many times the weighted mean loss a round's scale may be. In simulations, less than this made
 // the blend jumpy on ordinary data, and more made it slow to recover from huge losses.
@@ -31,11 +33,22 @@ pub fn Tuner.new(horizon: Horizon) -> Tuner {
   Tuner { horizon, total_gap: 0.0, last_gap: 0.0, peak: 0.0 }
 }
 
-// Returns the learning rate times each excess, which is how much more a predictor lost than the
-// round's best did. There have to be at least two.
+// Returns the penalty for each excess, which is how much more a predictor lost than the round's
+// best did. There have to be at least two.
 pub fn Tuner.penalties(self, excesses: [F64]) -> List<F64> {
   temperature = @temperature(excesses.size)
-  excesses.map(excess => if excess == 0.0 { 0.0 } else { min(excess / temperature, max_penalty) })
+  excesses.map(excess => penalty_for(excess, temperature))
+}
+
+// A penalty is the learning rate times the excess, unless that's large. Then it goes by the
+// excess's logarithm, which keeps it small enough to go on learning with, even at an infinite rate.
+// Large penalties have to stay in order, whichever round they're from, since those who are far
+// behind share the blend when the leader abstains.
+fn penalty_for(excess: F64, temperature: F64) -> F64 {
+  if excess == 0.0 { return 0.0 }
+  penalty = excess / temperature
+  if penalty < large_penalty { return penalty }
+  large_penalty * (1.0 + excess.ln() - smallest_excess.ln())
 }
 
 // The inverse of the learning rate. It's 0 until there have been gaps, and until then the panel

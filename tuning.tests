@@ -8,14 +8,23 @@ fn after(start: Tuner, excesses: [F64]) -> Tuner {
   tuner
 }
 
-test "before any gap, all but the round's best get the largest penalty" {
-  expect Tuner.new(100).penalties([0.0, 1e-300, 5.0]) == [0.0, 1000.0, 1000.0]
+test "before any gap, all but the round's best get a large penalty" {
+  penalties = Tuner.new(100).penalties([0.0, 5e-324, 5.0, 10.0])
+  expect penalties[0] == 0.0 and penalties[1] == 1000.0
+  expect penalties[2].is_near(747_049.51, 0.01)
+  expect penalties[3].is_near(penalties[2] + 1000.0 * 2.0.ln(), 1e-6)
 }
 
 test "a penalty is the excess times a rate that's inverse to the total gap" {
-  penalties = warm.penalties([0.0, 2.0, 1e200])
-  expect penalties[0] == 0.0 and penalties[2] == 1000.0
+  penalties = warm.penalties([0.0, 2.0, 3000.0])
+  expect penalties[0] == 0.0
   expect penalties[1].is_near(2.0 * 12.0.ln() / 8.0, 1e-15)
+  expect penalties[2].is_near(3000.0 * 12.0.ln() / 8.0, 1e-12)
+}
+
+test "a large penalty is the same at any rate" {
+  excesses = [0.0, each(4000.0, 1e200)]
+  expect warm.penalties(excesses) == Tuner.new(100).penalties(excesses)
 }
 
 test "old gaps fade" {

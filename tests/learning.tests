@@ -76,6 +76,18 @@ test "a broken predictor stays out of the blend when the leader abstains" {
   expect offer(edit panel, [("close", 101.0), ("broken", 1e6)]).blend == 101.0
 }
 
+test "members that fell far behind in different rounds are ranked by how much they lost" {
+  var panel = Panel.new(each(Loss.all))
+
+  // The rate is infinite in the first round, and finite once the lead has changed hands.
+  _ = play(edit panel, [("a", 100.0), ("b", 102.0), ("survey", 101.0), ("broken", 1e6)], 100.0)
+  for truth in [102.0, 100.0, 102.0, 100.0] {
+    _ = play(edit panel, [("a", 100.0), ("b", 102.0), ("broken", 1e6)], truth)
+  }
+
+  expect offer(edit panel, [("survey", 101.0), ("broken", 1e6)]).blend == 101.0
+}
+
 type Miss = Int where 0 <= it <= 1000
 type Span = Int where 1 <= it <= 1000
 type Exponent = Int where -90 <= it <= 90

@@ -184,7 +184,9 @@ fn gap_of(entries: [Entry], rate: F64) -> F64 {
 }
 
 fn Entry.shrunk_log(self, rate: F64) -> F64 {
-  @shared.ln() - if @excess == 0.0 { 0.0 } else { min(rate * @excess, 1000.0) }
+  if @excess == 0.0 { return @shared.ln() }
+  if rate * @excess < 1000.0 { return @shared.ln() - rate * @excess }
+  @shared.ln() - 1000.0 - 1000.0 * (@excess.ln() + 1074.0 * 2.0.ln())
 }
 
 test "the blends agree with plain arithmetic" {
