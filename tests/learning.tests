@@ -124,6 +124,17 @@ test "a truth that comes late teaches the same as one that comes at once" {
   for name in ["a", "b", "c"] { expect weight(late, name) == weight(prompt, name) }
 }
 
+test "one lucky round doesn't hand the blend to a useless predictor" {
+  var panel = Panel.new(each(Loss.all))
+  for round in 0..1000 {
+    sign = if round % 2 == 0 { 1.0 } else { -1.0 }
+    _ = play(edit panel, [("good", sign), ("useless", 1000.0 * sign)], 0.0)
+  }
+
+  _ = play(edit panel, [("good", 1.0), ("useless", 0.9)], 0.0)
+  expect weight(panel, "useless") < 0.01
+}
+
 test "a former leader recovers, however long it was wrong" {
   var panel = Panel.new(each(Loss.all))
   for _ in 0..50 { _ = play(edit panel, [("a", 0.0), ("b", 1.0)], 0.0) }
