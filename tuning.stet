@@ -24,6 +24,13 @@ const smallest_excess = 5e-324
 // the blend jumpy on ordinary data, and more made it slow to recover from huge losses.
 const max_scale_over_mean = 3.0
 
+// A lead of up to this many times a round's smallest loss may be luck. In simulations, less than
+// this let useless predictors in, and more made the blend slow to follow a new leader.
+const luck_over_best = 5.0
+
+// How fast luck may raise the total gap, so that a few wrong truths don't pass for noise.
+const max_luck_growth = 1.25
+
 // The peak is the largest recent scale, which counts for half as much with each round that passes.
 pub type Tuner { pub readonly horizon: Horizon, total_gap: Gap, last_gap: Gap, peak: Gap }
 
@@ -69,13 +76,22 @@ pub fn Tuner.observe(edit self, shares: [Share], shared: [F64], excesses: [F64],
   capped = excesses.map(excess => min(excess, limit))
   believed = @gap(shares, shared, capped)
   whole = @gap(shares, shared, excesses)
-  @total_gap = @total_gap * (1.0 - 1.0 / F64(@horizon)) + believed
+  @total_gap = max(@total_gap * (1.0 - 1.0 / F64(@horizon)) + believed, @luck(excesses, best))
   if whole > 0.0 { @last_gap = whole }
 
   // A gap is at most its round's scale. So a total above this is left over from much larger
   // losses, and would take many horizons to fade by itself.
   @peak = max(@peak / 2.0, scale(shares, capped, best))
   @total_gap = min(@total_gap, @peak * F64(@horizon))
+}
+
+// The least that the total gap may be after a round. It takes an excess of about the total to
+// overturn a leader. One with no close rival leaves no gaps, so without this the total would fade
+// until any predictor could overturn it by chance.
+fn Tuner.luck(self, excesses: [F64], best: F64) -> F64 {
+  noise = min(best, excesses.max() else never)
+  reach = if @total_gap > 0.0 { max_luck_growth * @total_gap } else { @last_gap }
+  min(luck_over_best * noise, reach)
 }
 
 // How much was at stake in a round. That's its largest excess, unless the predictors that have the

@@ -43,6 +43,17 @@ test "a round's scale is its largest excess, up to three times the weighted mean
   expect scale([0.75, 0.25, 0.0], [0.0, 8.0, 1e12], 5.0) == 21.0
 }
 
+test "luck holds the total up to five times the best loss, or the largest excess if that's less" {
+  expect warm.luck([0.0, 100.0], 1.5) == 7.5
+  expect warm.luck([0.0, 0.5, 1.5], 100.0) == 7.5
+  expect warm.luck([0.0, 100.0], 0.0) == 0.0
+}
+
+test "luck raises the total by a quarter at most, or from 0 to the last gap" {
+  expect Tuner { ..warm, last_gap: 1e50 }.luck([0.0, 1e50], 1e50) == 10.0
+  expect Tuner { ..warm, total_gap: 0.0 }.luck([0.0, 1e50], 1e50) == 1.0
+}
+
 test "one huge excess doesn't raise the peak above the total gap" {
   expect after(warm, [1e50]).peak == 8.0
 }

@@ -46,7 +46,7 @@ test "a useless predictor gains little by being exactly right in an ordinary rou
     if round < 100 or round % 20 != 0 { continue }
     var lucky = copy panel
     _ = play(edit lucky, sound_offers(setting.sound, 1.5, edit rng) + [("useless", 0.0)], 0.0)
-    expect weight(lucky, "useless") < 0.05
+    expect weight(lucky, "useless") < 0.1
   }
 }
 

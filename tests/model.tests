@@ -160,7 +160,12 @@ fn Plain.play(edit self, offers: [(Text, F64)], truth: F64, loss: Loss) -> F64 {
 
   var rate = (count * @horizon).ln() / @gaps
   capped = entries.map(entry => Entry { ..entry, excess: min(entry.excess, max(@gaps, @last_gap)) })
+  reach = if @gaps == 0.0 { @last_gap } else { 1.25 * @gaps }
   @gaps += gap_of(capped, rate) - @gaps / @horizon
+  for entry in entries {
+    @gaps = max(@gaps, min(5.0 * min(best, entry.excess), reach))
+  }
+
   if gap_of(entries, rate) > 0.0 { @last_gap = gap_of(entries, rate) }
   mean_loss = capped.sum(entry => entry.share * (best + entry.excess))
   @peak /= 2.0
