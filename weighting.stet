@@ -94,6 +94,6 @@ fn to_shares(logs: [F64]) -> List<Share> {
 }
 
 fn log_of_total(logs: [F64]) -> F64 {
-  top = logs.max() else return -F64.infinity()
+  top = logs.max() else panic("there are no weights to total")
   top + logs.sum(log => (log - top).exp()).ln()
 }
