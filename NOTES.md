@@ -1,9 +1,6 @@
 # Notes
 
 ## Open questions
-- **Which loss?** The spec doesn't say. It's the squared error, unless the caller chooses the absolute error.
-- **Does "charged no loss" cover the weight that's shared back?** It's taken to. Weight moves only among those who predicted in a round, so an abstainer neither pays nor collects.
-- **May several rounds be open at once?** It's taken that they may, since the truth comes later. They can be scored in any order.
 - **Should a newcomer be trusted at once?** It's taken that it should, so one that says 1e6 beside two that say 100 or less gives a blend of over 333,000. It could instead have no share until it has been scored.
 - **Does "charged no loss" cover newcomers?** It's taken not to. A newcomer brings its own weight, which the others in its round can win. If a and b are level, and a beats ten newcomers in turn while b is away, b comes back with about 0.1% of a round with a. Newcomers could instead take their weight from those beside them.
 - **Should a bad record count for longer?** It's taken that it shouldn't, since weight is shared back evenly. The cases below pay for that. Sharing back by past weights would remember more, but former leaders would come back ahead of those who never led.
@@ -11,7 +8,6 @@
   - A predictor that's best except for a glitch in one round of 50 wins the lead back each time, so the blend suffers most of its glitches.
   - If the truth is 100 and is once reported as 0, a predictor that's stuck at 0 spoils the next two blends.
 - **Should the rate survive a quiet spell?** It's taken that it shouldn't, because that's how it recovers from huge losses. With losses near 0 for ten rounds in every 24, the blend's squared error is 2.6 times its best predictor's.
-- **Should a saved copy have a checksum?** It has none, so a changed weight isn't noticed. Nor is every contradiction, such as a total loss that's more than the tallies account for.
 
 ## Rules that must always hold
 1. The blend is never below the lowest prediction that I offered, or above the highest.
@@ -29,6 +25,7 @@
 - One bad prediction refuses its whole round. It isn't taken as an abstention.
 - A newcomer has an equal share of each round that it's in, until one of them is scored. It's in the report from then on, and never leaves.
 - If none of a scored round's predictors is a member yet, they start with the weight that the first members started with.
+- Weight is shared back only among those who predicted in a round, so an abstainer neither pays nor collects.
 - A round with one predictor, or in which all lose the same, is tallied but moves no weight.
 - For the first few rounds, before there's a rate to go by, nearly all the weight goes to the last round's winner. That happens again after a spell in which the leader loses next to nothing.
 - Under the defaults, a few truths that are 1000 times too large are forgotten in 50 to 100 rounds, whether or not some predictors are broken. It takes about three rounds more for each further factor of 10 in the losses, and longer under a longer horizon.
