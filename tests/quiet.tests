@@ -1,0 +1,71 @@
+// Whether the blend stays good on data that's flat for days and then jumps.
+import random
+import ../helpers { play }
+import ../panel { Panel }
+
+const runs = 50
+
+// Returns the blend's mean squared error, over runs of 1000 rounds. Each round is drawn from the
+// last one's truth, and has its offers and its own truth.
+fn mean_squared_error(
+  first_truth: F64,
+  draw: fn(F64, edit random.Rng) -> (List<(Text, F64)>, F64),
+) -> F64 {
+  var total = 0.0
+  for seed in 0..runs {
+    var panel = Panel.new(), rng = random.new(u64(seed)), last_truth = first_truth
+    for _ in 0..1000 {
+      (offers, truth) = draw(last_truth, edit rng)
+      _ = play(edit panel, offers, truth)
+      last_truth = truth
+    }
+
+    total += panel.report().blend_loss
+  }
+
+  total / F64(runs * 1000)
+}
+
+fn steady_sales(last_truth: F64, edit rng: random.Rng) -> (List<(Text, F64)>, F64) {
+  truth = if rng.chance(0.1) { 10.0 + 5.0 * rng.normal() } else { 10.0 }
+  ([("flat", 10.0), ("last", last_truth), ("noisy", truth + rng.normal())], truth)
+}
+
+fn rare_sales(_last_truth: F64, edit rng: random.Rng) -> (List<(Text, F64)>, F64) {
+  truth = if rng.chance(0.1) { F64(1 + rng.below(10)) } else { 0.0 }
+  ([("none", 0.0), ("noisy", max(truth + rng.normal(), 0.0))], truth)
+}
+
+test "sales that are mostly steady are forecast well" {
+  expect mean_squared_error(10.0, steady_sales) < 1.8
+}
+
+test "sales that are mostly nothing are forecast well" {
+  expect mean_squared_error(0.0, rare_sales) < 1.1
+}
+
+// The first `quiet` rounds of every `cycle` have `hush` times the usual noise.
+data Rhythm { quiet: Int, cycle: Int, hush: F64 }
+
+// Plays 1200 rounds with noises of 1, 2 and 3.
+fn played(rhythm: Rhythm, seed: Int) -> Panel {
+  var panel = Panel.new(), rng = random.new(u64(seed))
+  for round in 0..1200 {
+    scale = if round % rhythm.cycle < rhythm.quiet { rhythm.hush } else { 1.0 }
+    offers = [1.0, 2.0, 3.0].map(noise => ("noise {noise}", 100.0 + scale * noise * rng.normal()))
+    _ = play(edit panel, offers, 100.0)
+  }
+
+  panel
+}
+
+test "quiet nights don't spoil the days" {
+  var blend_loss = 0.0, best_loss = 0.0
+  for seed in 0..runs {
+    best = played(Rhythm { quiet: 10, cycle: 24, hush: 0.01 }, seed).tally("noise 1")
+    blend_loss += best.blend_loss
+    best_loss += best.loss
+  }
+
+  expect blend_loss / best_loss < 1.5
+}
