@@ -48,10 +48,11 @@ test "sales that are mostly nothing are forecast well" {
 data Rhythm { quiet: Int, cycle: Int, hush: F64 }
 
 // Plays 1200 rounds with noises of 1, 2 and 3.
-fn played(rhythm: Rhythm, seed: Int) -> Panel {
+fn played(rhythm: Rhythm, seed: Int, first_spell: Int = 0) -> Panel {
   var panel = Panel.new(), rng = random.new(u64(seed))
   for round in 0..1200 {
-    scale = if round % rhythm.cycle < rhythm.quiet { rhythm.hush } else { 1.0 }
+    is_quiet = round >= first_spell and (round - first_spell) % rhythm.cycle < rhythm.quiet
+    scale = if is_quiet { rhythm.hush } else { 1.0 }
     offers = [1.0, 2.0, 3.0].map(noise => ("noise {noise}", 100.0 + scale * noise * rng.normal()))
     _ = play(edit panel, offers, 100.0)
   }
@@ -68,4 +69,18 @@ test "quiet nights don't spoil the days" {
   }
 
   expect blend_loss / best_loss < 1.5
+}
+
+// Without the spells, a plain average loses 1.56 times what the best does, and the blend about 1.
+test "quiet spells of up to a month cost little, however quiet and however frequent" {
+  quiet = each(5, 10, 20, 30)
+  rhythm = Rhythm { quiet, cycle: quiet + each(5, 14, 60), hush: each(0.1, 0.01, 1e-6, 0.0) }
+  var blend_loss = 0.0, best_loss = 0.0
+  for seed in 0..5 {
+    best = played(rhythm, seed, first_spell: 100).tally("noise 1")
+    blend_loss += best.blend_loss
+    best_loss += best.loss
+  }
+
+  expect blend_loss / best_loss < 1.2
 }

@@ -72,3 +72,21 @@ test "a predictor that became the best during the mishap takes the lead" {
 
   expect lead > 0.8
 }
+
+// A quiet spell is waited out, but this one never ends.
+test "learning resumes when the losses shrink for good" {
+  var panel = Panel.new(each(Loss.all)), rng = random.new(1), lead = 0.0
+  (shrunk, resumed) = each((1e-3, 400), (1e-30, 600))
+  for round in 0..resumed + 100 {
+    (scale, leader) = if round < 300 { (1.0, 0) } else { (shrunk, 1) }
+    var offers = List<(Text, F64)>()
+    for rank, spread in [1.0, 3.0, 5.0] {
+      offers.push(("m{(leader + rank) % 3}", scale * spread * rng.normal()))
+    }
+
+    _ = play(edit panel, offers, 0.0)
+    if round >= resumed { lead += weight(panel, "m1") / 100.0 }
+  }
+
+  expect lead > 0.8
+}
