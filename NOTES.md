@@ -7,7 +7,6 @@
   - A leader is away two days in seven, and the others have noises of 5 and 1000. The blend's mean squared error on those days is about 900, where the better one's is 25.
   - A predictor that's best except for a glitch in one round of 50 wins the lead back each time, so the blend suffers most of its glitches.
   - If the truth is 100 and is once reported as 0, a predictor that's stuck at 0 spoils the next two blends.
-- **Should the rate survive a quiet spell?** It's taken that it shouldn't, because that's how it recovers from huge losses. With losses near 0 for ten rounds in every 24, the blend's squared error is 2.6 times its best predictor's.
 
 ## Rules that must always hold
 1. The blend is never below the lowest prediction that I offered, or above the highest.
@@ -27,7 +26,8 @@
 - If none of a scored round's predictors is a member yet, they start with the weight that the first members started with.
 - Weight is shared back only among those who predicted in a round, so an abstainer neither pays nor collects.
 - A round with one predictor, or in which all lose the same, is tallied but moves no weight.
-- For the first few rounds, before there's a rate to go by, nearly all the weight goes to the last round's winner. That happens again after a spell in which the leader loses next to nothing.
+- For the first few rounds, before there's a rate to go by, nearly all the weight goes to the last round's winner. That happens again after a spell of over 30 rounds in which the leader loses next to nothing.
+- Only a rate that has settled outlasts a quiet spell. When the losses grow for good, that takes about 50 rounds for each factor of 10.
 - Under the defaults, a few truths that are 1000 times too large are forgotten in 50 to 100 rounds, whether or not some predictors are broken. It takes about three rounds more for each further factor of 10 in the losses, and longer under a longer horizon.
 - Weights learn in the order that rounds are scored, and not the order that they were opened in.
 - Names are compared byte for byte.

@@ -41,7 +41,7 @@ A copy is refused if a field is missing or out of range, or if it contradicts it
 ## How it learns
 The blend is the weighted mean of the predictions. Scoring moves weight only among the round's predictors, in three steps:
 1. One part in `horizon` of their weight is shared out evenly, so that a former leader can recover.
-2. The rate is tuned as in AdaHedge, with a fading memory and a limit on what one freak round counts for. It stays low enough that a useless predictor seldom gains much by luck, and it recovers from a run of huge losses even if some predictors are broken. tuning.stet has the details.
+2. The rate is tuned as in AdaHedge, with a fading memory and a limit on what one freak round counts for. It stays low enough that a useless predictor seldom gains much by luck, it recovers from a run of huge losses even if some predictors are broken, and it outlasts a quiet spell of up to 30 rounds. tuning.stet has the details.
 3. Each weight is multiplied by e^(−rate × loss), and they're scaled back to the total that they had. Where that factor is too small for a float, the weights are still kept in order of loss.
 
 The blend aims to do about as well as the best predictor of the moment. If yours err independently and are about as good as each other, a plain average does better, and they needn't be equally good for that. With noise of 2, 3, 3, 4 and 6, over 1000 rounds, the blend's mean squared error is 3.7, the plain average's is 3.0 and the best predictor's is 4.
@@ -62,6 +62,6 @@ The panel mostly remembers the last few rounds, so it can't protect you from eve
 The proofs cover calls that return. That every weight, share and total stays a finite number is checked on every call, with a panic, and tested on extreme values.
 
 ## What's only tested
-- **How the weights move.** They're compared with a plain model, and tried on simulated data with changing leaders, abstentions, newcomers, wild values and lucky guesses, and with runs of wrong truths while some predictors are stuck. Of two predictors, the one that always missed by over twice as much counts for less, on generated histories. There's no proved bound on regret.
+- **How the weights move.** They're compared with a plain model, and tried on simulated data with changing leaders, abstentions, newcomers, wild values, lucky guesses and quiet spells, and with runs of wrong truths while some predictors are stuck. Of two predictors, the one that always missed by over twice as much counts for less, on generated histories. There's no proved bound on regret.
 - **The weights in the report,** which are only proved to be from 0 to 1, and the order of its members. The weights are parts of a whole. An abstainer's stays the same, apart from rounding, unless a newcomer joins. Then every abstainer's shrinks by the same factor, whatever was predicted. With a and b at a half each, scoring a round of a and a newcomer leaves b at a third.
 - **Saving.** A restored panel equals the original. A sample copy, with any one or two of its named numbers replaced by extreme ones, is either refused or carries on without a panic.

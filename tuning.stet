@@ -31,8 +31,24 @@ const luck_over_best = 5.0
 // How fast luck may raise the total gap, so that a few wrong truths don't pass for noise.
 const max_luck_growth = 1.25
 
-// The peak is the largest recent scale, which counts for half as much with each round that passes.
-pub type Tuner { pub readonly horizon: Horizon, total_gap: Gap, last_gap: Gap, peak: Gap }
+// How many rounds of small losses are taken for a quiet spell, and not for a change of scale.
+const max_quiet_rounds = 30
+
+type QuietRounds = Int where 0 <= it <= max_quiet_rounds
+
+// How fast the settled gap may rise. In simulations, more than this slowed the recovery from a run
+// of wrong truths.
+const max_settled_growth = 1.05
+
+// Copies from earlier releases lack the last two fields.
+pub type Tuner {
+  pub readonly horizon: Horizon,
+  total_gap: Gap,
+  last_gap: Gap,
+  peak: Gap,  // The largest recent scale, which counts for half as much with each round.
+  settled_gap: Gap = 0.0,  // This follows the total too slowly to be swayed by a mishap.
+  quiet_rounds_left: QuietRounds = 0,
+}
 
 pub Tuner is Json
 
@@ -76,14 +92,34 @@ pub fn Tuner.observe(edit self, shares: [Share], shared: [F64], excesses: [F64],
   capped = excesses.map(excess => min(excess, limit))
   believed = @gap(shares, shared, capped)
   whole = @gap(shares, shared, excesses)
-  @total_gap = max(@total_gap * (1.0 - 1.0 / F64(@horizon)) + believed, @luck(excesses, best))
+  @total_gap = max(@faded(@total_gap) + believed, @luck(excesses, best))
   if whole > 0.0 { @last_gap = whole }
-
-  // A gap is at most its round's scale. So a total above this is left over from much larger
-  // losses, and would take many horizons to fade by itself.
   @peak = max(@peak / 2.0, scale(shares, capped, best))
-  @total_gap = min(@total_gap, @peak * F64(@horizon))
+  @forget_larger_losses()
+  @settle()
 }
+
+// A gap is at most its round's scale. So a total above a horizon of peaks is left over from much
+// larger losses, and would take many horizons to fade by itself. What a mishap added goes at once.
+// The settled part outlasts a quiet spell, since losses that were usual are likely to come back.
+fn Tuner.forget_larger_losses(edit self) {
+  var most = @peak * F64(@horizon)
+  if most >= @settled_gap {
+    @quiet_rounds_left = max_quiet_rounds
+  } else if @quiet_rounds_left > 0 {
+    @quiet_rounds_left -= 1
+    most = @settled_gap
+  }
+
+  @total_gap = min(@total_gap, most)
+}
+
+fn Tuner.settle(edit self) {
+  most = if @settled_gap > 0.0 { max_settled_growth * @settled_gap } else { @total_gap }
+  @settled_gap = max(@faded(@settled_gap), min(@total_gap, most))
+}
+
+fn Tuner.faded(self, gap: F64) -> F64 { gap * (1.0 - 1.0 / F64(@horizon)) }
 
 // The least that the total gap may be after a round. It takes an excess of about the total to
 // overturn a leader. One with no close rival leaves no gaps, so without this the total would fade

@@ -32,9 +32,22 @@ test "old gaps fade" {
   expect after(warm, [0.0, 0.0]).total_gap == 4.5
 }
 
-test "a total from a larger scale halves each round" {
-  expect after(warm, List.filled(4, 1e-9)).total_gap.is_near(8.0 * 0.75.powi(4), 1e-6)
-  expect after(warm, List.filled(10, 1e-9)).total_gap == 4.0 * 16.0 / 1024.0
+test "a total from a larger scale halves each round, unless it had settled" {
+  unsettled = Tuner { ..warm, settled_gap: 0.001 }
+  expect after(unsettled, List.filled(4, 1e-9)).total_gap.is_near(8.0 * 0.75.powi(4), 1e-6)
+  expect after(unsettled, List.filled(10, 1e-9)).total_gap == 4.0 * 16.0 / 1024.0
+}
+
+test "a settled total only fades for thirty quiet rounds, and then goes" {
+  settled = Tuner { ..warm, peak: 0.0, settled_gap: 8.0, quiet_rounds_left: 30 }
+  expect after(settled, List.filled(30, 1e-9)).total_gap.is_near(8.0 * 0.75.powi(30), 1e-8)
+  expect after(settled, List.filled(31, 1e-9)).total_gap == 4e-9
+  expect after(settled, List.filled(20, 1e-9) + [1.0]).quiet_rounds_left == 30
+}
+
+test "the settled gap starts at the total, rises by a twentieth at most, and fades" {
+  (start, settled) = each((0.0, 6.0), (1.0, 1.05), (7.0, 6.0), (100.0, 75.0))
+  expect after(Tuner { ..warm, settled_gap: start }, [0.0]).settled_gap == settled
 }
 
 test "a round's scale is its largest excess, up to three times the weighted mean loss" {

@@ -138,6 +138,8 @@ data Plain {
   gaps: F64 = 0.0,
   last_gap: F64 = 0.0,
   peak: F64 = 0.0,
+  settled: F64 = 0.0,
+  quiet: Int = 0,
 }
 
 fn Plain.play(edit self, offers: [(Text, F64)], truth: F64, loss: Loss) -> F64 {
@@ -170,7 +172,10 @@ fn Plain.play(edit self, offers: [(Text, F64)], truth: F64, loss: Loss) -> F64 {
   mean_loss = capped.sum(entry => entry.share * (best + entry.excess))
   @peak /= 2.0
   for entry in capped { @peak = max(@peak, min(entry.excess, 3.0 * mean_loss)) }
-  if @gaps > @horizon * @peak { @gaps = @horizon * @peak }
+  @quiet = if @horizon * @peak < @settled { @quiet + 1 } else { 0 }
+  @gaps = min(@gaps, if 1 <= @quiet <= 30 { @settled } else { @horizon * @peak })
+  if @settled == 0.0 { @settled = @gaps }
+  @settled = @gaps.clamp(@settled - @settled / @horizon, 1.05 * @settled)
 
   rate = (count * @horizon).ln() / @gaps
   kept = entries.sum(entry => entry.shrunk_log(rate).exp())
@@ -202,9 +207,10 @@ test "the blends agree with plain arithmetic" {
   var panel = Panel.new(loss, horizon), plain = Plain { horizon: F64(horizon) }
   for round in 0..300 {
     truth = truth_spread * rng.normal()
+    is_quiet = 130 <= round < 150 or 210 <= round < 270
     var offers = List<(Text, F64)>()
     for member in 0..3 + round / 100 {
-      spread = F64(1 + (member + round / 60) % 3)
+      spread = F64(1 + (member + round / 60) % 3) * if is_quiet { 0.01 } else { 1.0 }
       if rng.chance(0.8) { offers.push(("m{member}", truth + spread * rng.normal())) }
     }
 
