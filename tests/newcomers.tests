@@ -36,3 +36,69 @@ test "a good newcomer soon leads" {
 
   expect weight(panel, "new") > 0.5
 }
+
+type Name = ann | bo | cy | di
+type Span = Int where 1 <= it <= 1000
+type Miss = Int where 0 <= it <= 7
+const misses = [0.0, 0.1, -0.1, 1.0, -3.0, 20.0, 1e6, -1e100]
+
+// A round's members, of whom there's at least one, and its newcomers. The truth is 0.
+data Trial { first: (Name, Miss), others: List<(Name, Miss)>, newcomers: List<Miss> }
+
+fn Trial.member_offers(self) -> List<(Text, F64)> {
+  Map<Text, F64>
+    .of([@first] + @others, ((name, miss)) => (name.name, misses[miss]))
+    .map((name, value) => (copy name, value))
+}
+
+fn Trial.newcomer_offers(self, round: Int) -> List<(Text, F64)> {
+  List.filled_by(@newcomers.size, at => ("new {round} {at}", misses[@newcomers[at]]))
+}
+
+fn level_members(loss: Loss, horizon: Span) -> Panel {
+  var panel = Panel.new(loss, horizon)
+  _ = play(edit panel, Name.all.map(name => (copy name.name, 0.0)), 0.0)
+  panel
+}
+
+// No newcomer comes back, so anything that one left behind would show in a later blend.
+test "the members go on exactly as they would have without the newcomers" (
+  loss: Loss,
+  horizon: Span,
+  trials: List<Trial>,
+) {
+  var tried = level_members(loss, horizon), untried = level_members(loss, horizon)
+  for round, trial in trials {
+    members = trial.member_offers()
+    expect play(edit tried, trial.newcomer_offers(round) + members, 0.0)
+      == play(edit untried, members, 0.0)
+
+    for one in Name.all {
+      for other in Name.all {
+        pair: List<(Text, F64)> = [(copy one.name, 0.0), (copy other.name, 1.0)]
+        expect offer(edit tried, pair).blend == offer(edit untried, pair).blend
+      }
+    }
+  }
+}
+
+test "a newcomer starts with the members' mean weight at most, and far less if it did far worse" (
+  loss: Loss,
+  horizon: Span,
+  trials: List<Trial>,
+) {
+  var panel = level_members(loss, horizon)
+  for round, trial in trials {
+    members = trial.member_offers()
+    _ = play(edit panel, members + trial.newcomer_offers(round), 0.0)
+    sizes = members.map(((_, value)) => value.abs())
+    for (name, value) in trial.newcomer_offers(round) {
+      // This is its weight over the members' total, however far behind they all are.
+      share = offer(edit panel, members.map(((member, _)) => (copy member, 0.0)) + [(name, 1.0)])
+      over_mean = F64(members.size) * share.blend / (1.0 - share.blend)
+      expect over_mean <= 1.0 + 1e-6
+      if sizes.all(size => value.abs() <= size) { expect over_mean.is_near(1.0, 1e-6) }
+      if sizes.all(size => value.abs() > 9.0 * size) { expect over_mean < 0.001 }
+    }
+  }
+}
