@@ -1,8 +1,7 @@
 # Notes
 
 ## Open questions
-- **Should a newcomer be trusted at once?** It's taken that it should, so one that says 1e6 beside two that say 100 or less gives a blend of over 333,000. It could instead have no share until it has been scored.
-- **Does "charged no loss" cover newcomers?** It's taken not to. A newcomer brings its own weight, which the others in its round can win. If a and b are level, and a beats ten newcomers in turn while b is away, b comes back with about 0.1% of a round with a. Newcomers could instead take their weight from those beside them.
+- **Is a predictor still on trial in its other open rounds, once one is scored?** It's taken not to be. Their recorded blends leave it out, but it's a member when they're scored, so it wins or loses weight in them.
 - **Should a bad record count for longer?** It's taken that it shouldn't, since weight is shared back evenly. The cases below pay for that. Sharing back by past weights would remember more, but former leaders would come back ahead of those who never led.
   - A leader is away two days in seven, and the others have noises of 5 and 1000. The blend's mean squared error on those days is about 900, where the better one's is 25.
   - A predictor that's best except for a glitch in one round of 50 wins the lead back each time, so the blend suffers most of its glitches.
@@ -11,21 +10,22 @@
 ## Rules that must always hold
 1. The blend is never below the lowest prediction that I offered, or above the highest.
 2. A round with no predictions gives no answer, and any round with usable ones gives one, while there's a round number left. Only a damaged saved copy can have used all 2^63 − 1.
-3. A predictor that sits a round out is charged nothing, and its weight doesn't move. The report gives that weight as a part of the whole, which only a newcomer changes. Then every abstainer's part shrinks by the same factor, whatever was predicted and whatever the truth was.
+3. A predictor that sits a round out is charged nothing, and its weight doesn't move. The report gives that weight as a part of the whole, which only a newcomer changes. Then every abstainer's part shrinks by the same factor, which may depend on how the newcomer did.
 4. No round is scored twice.
 5. A round is scored against the predictions and the blend from when I opened it, whatever has happened since.
 6. A call that's refused changes nothing.
 7. The blend follows whoever has been right lately, and no predictor is written off for good.
 8. The report gives each member's loss and the blend's, over exactly the scored rounds that the member predicted in.
 9. A copy that a panel saved can be restored, and one with any of the contradictions that README.md lists is refused.
+10. Trying out a newcomer beside my members changes neither that round's blend nor how the members stand to each other after it.
 
 ## Other rules
 - Rounds are numbered from 1, and a panel never uses a number twice.
 - One bad prediction refuses its whole round. It isn't taken as an abstention.
-- A newcomer has an equal share of each round that it's in, until one of them is scored. It's in the report from then on, and never leaves.
+- A newcomer is in the report once one of its rounds is scored, and never leaves. A discarded round doesn't end its trial.
 - If none of a scored round's predictors is a member yet, they start with the weight that the first members started with.
 - Weight is shared back only among those who predicted in a round, so an abstainer neither pays nor collects.
-- A round with one predictor, or in which all lose the same, is tallied but moves no weight.
+- A round with one member, or in which all of them lose the same, is tallied but moves no weight among them.
 - For the first few rounds, before there's a rate to go by, nearly all the weight goes to the last round's winner. That happens again after a spell of over 30 rounds in which the leader loses next to nothing.
 - Only a rate that has settled outlasts a quiet spell. When the losses grow for good, that takes about 50 rounds for each factor of 10.
 - Under the defaults, a few truths that are 1000 times too large are forgotten in 50 to 100 rounds, whether or not some predictors are broken. It takes about three rounds more for each further factor of 10 in the losses, and longer under a longer horizon.

@@ -96,7 +96,8 @@ pub fn Panel.new(loss: Loss = :squared, horizon: Horizon = 100) -> Panel {
 }
 
 // Opens a round with a prediction from each predictor that has one, by name. A name that's left out
-// abstains, and a new name joins the panel. With no predictions, it opens nothing and returns none.
+// abstains. A new name is on trial until one of its rounds is scored, and meanwhile has no share in
+// a blend with members. With no predictions, it opens nothing and returns none.
 pub fn Panel.open(edit self, take predictions: Map<Text, F64>) -> Forecast? fails Refusal {
   spec offered = old predictions
   spec has_no_number = old @rounds_opened == Int.max_value() and not offered.is_empty()
@@ -121,10 +122,7 @@ pub fn Panel.open(edit self, take predictions: Map<Text, F64>) -> Forecast? fail
   }
 
   claim if succeeds and result is some(forecast) {
-    identical(
-      forecast.blend,
-      blending.blend(offered.values(), (old @weights).shares(offered.keys())),
-    )
+    identical(forecast.blend, blend_of(offered, old @weights))
   }
 
   claim every other: Int {
@@ -139,10 +137,15 @@ pub fn Panel.open(edit self, take predictions: Map<Text, F64>) -> Forecast? fail
 
   if predictions.is_empty() { return none }
   if @rounds_opened == Int.max_value() { fail Refusal.out_of_rounds }
-  blend = blending.blend(predictions.values(), @weights.shares(predictions.keys()))
+  blend = blend_of(predictions, @weights)
   @rounds_opened += 1
   @pending[@rounds_opened] = Round { predictions, blend }
   Forecast { round: @rounds_opened, blend }
+}
+
+fn blend_of(predictions: Map<Text, F64>, weights: Weights) -> F64 {
+  names = weights.counted(predictions)
+  blending.blend(names.map(name => predictions[name]), weights.shares(names))
 }
 
 // Reports the truth for an open round, and closes it. Each predictor that took part is charged for
@@ -191,13 +194,22 @@ pub fn Panel.score(edit self, round: Int, truth: F64) fails Refusal {
   @rounds_scored += 1
   @blend_loss += blend_loss
   check_total(@blend_loss)
-  losses = closed.predictions.map((_, value) => @loss.of(value, truth))
-  @weights.learn(closed.predictions.keys(), losses)
+  reweigh(edit @weights, closed, truth, @loss)
   charge(edit @tallies, closed, truth, @loss)
   prove every name, tally in @tallies { tally.fits(@rounds_scored, @blend_loss) } by {
     scoring.stays_within(before.tally(name).blend_loss, before.blend_loss, blend_loss)
     cases closed.predictions.has(name)
   }
+}
+
+// Moves weight among those who count in a round, and then makes members of any who were on trial.
+fn reweigh(edit weights: Weights, round: Round, truth: F64, loss: Loss) {
+  names = weights.counted(round.predictions)
+  losses = names.map(name => loss.of(round.predictions[name], truth))
+  weights.learn(names, losses)
+  if names.size == round.predictions.size { return }
+  newcomers = round.predictions.filter((name, _) => not weights.logs.has(name))
+  weights.admit(newcomers.map((name, value) => (copy name, loss.of(value, truth))), names, losses)
 }
 
 // Adds a round to the tally of each predictor that took part in it.

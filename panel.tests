@@ -65,11 +65,11 @@ test "the report compares each member with the blend on that member's own rounds
   _ = play(edit panel, [("a", 10.0), ("b", 20.0)], 12.0)
   _ = play(edit panel, [("c", 5.0), ("b", 7.0)], 5.0)
   report = panel.report()
-  expect report.rounds_scored == 2 and report.blend_loss == 10.0
+  expect report.rounds_scored == 2 and report.blend_loss == 13.0
   expect report.members.map(member => (member.name, member.tally)) == [
     ("a", Tally { rounds: 1, loss: 4.0, blend_loss: 9.0 }),
-    ("b", Tally { rounds: 2, loss: 68.0, blend_loss: 10.0 }),
-    ("c", Tally { rounds: 1, loss: 0.0, blend_loss: 1.0 }),
+    ("b", Tally { rounds: 2, loss: 68.0, blend_loss: 13.0 }),
+    ("c", Tally { rounds: 1, loss: 0.0, blend_loss: 4.0 }),
   ]
 }
 

@@ -63,6 +63,12 @@ pub fn Tuner.penalties(self, excesses: [F64]) -> List<F64> {
   excesses.map(excess => penalty_for(excess, temperature))
 }
 
+// Returns the penalty for a newcomer's loss beside some members, whose own was `par`. One round is
+// all that's known of it, so doing far worse than par costs it dearly even when the rate is low.
+pub fn Tuner.trial_penalty(self, loss: F64, par: F64, members: Size) -> F64 {
+  penalty_for(max(loss - par, 0.0), min(@temperature(members + 1), par))
+}
+
 // A penalty is the learning rate times the excess, unless that's large. Then it goes by the
 // excess's logarithm, which keeps it small enough to go on learning with, even at an infinite rate.
 // Large penalties have to stay in order, whichever round they're from, since those who are far
@@ -94,6 +100,10 @@ pub fn Tuner.observe(edit self, shares: [Share], shared: [F64], excesses: [F64],
   whole = @gap(shares, shared, excesses)
   @total_gap = max(@faded(@total_gap) + believed, @luck(excesses, best))
   if whole > 0.0 { @last_gap = whole }
+
+  // A lone member leaves no gap if its first rival failed its trial, and luck needs one to start
+  // from. This is the gap that they'd have left with even shares.
+  if @last_gap == 0.0 { @last_gap = excesses.sum() / F64(excesses.size) }
   @peak = max(@peak / 2.0, scale(shares, capped, best))
   @forget_larger_losses()
   @settle()

@@ -84,3 +84,18 @@ test "the gap is the mean loss above the mix loss, and is never negative" {
   tuner.observe([1.0 - share, share], [0.5, 0.5], [0.0, 8.0], 0.0)
   expect tuner.total_gap.is_near(6.0 + gap, 1e-12)
 }
+
+test "a first round that leaves no gap counts as one with even shares" {
+  var tuner = Tuner.new(4)
+  for excess in [8.0, 100.0] {
+    tuner.observe([1.0, 0.0], [0.875, 0.125], [0.0, excess], 1.0)
+  }
+
+  expect tuner.last_gap == 4.0 and tuner.total_gap == 4.0
+}
+
+test "a newcomer's penalty goes by the rate, or by par if that's harsher" {
+  expect warm.trial_penalty(each(0.0, 100.0), 100.0, 1) == 0.0
+  expect warm.trial_penalty(108.0, 100.0, 1).is_near(8.0.ln(), 1e-12)
+  expect warm.trial_penalty(5.0, 0.5, 1) == 9.0
+}

@@ -16,7 +16,15 @@ pub fn Weights.new(horizon: Horizon) -> Weights {
   Weights { tuner: Tuner.new(horizon), logs: Map() }
 }
 
-// Returns each predictor's share of a round that just these take part in.
+// Returns those who count in a round. Newcomers are on trial, so they only count if there's no
+// member beside them.
+pub fn Weights.counted(self, predictions: Map<Text, F64>) -> List<Text> {
+  var names = predictions.keys()
+  if names.any(name => @logs.has(name)) { names.retain(name => @logs.has(name)) }
+  names
+}
+
+// Returns each predictor's share of a round in which just these count.
 pub fn Weights.shares(self, names: [Text]) -> List<Share> {
   claim result.size == names.size
 
@@ -29,20 +37,12 @@ pub proof fn shares_ignore_others(a: Weights, b: Weights, names: [Text]) {
 
   claim identical(a.shares(names), b.shares(names))
 
-  prove identical(
-    names.filter_map(name => a.logs.get(name)),
-    names.filter_map(name => b.logs.get(name)),
-  )
   prove identical(a.logs_of(names), b.logs_of(names))
 }
 
-// A newcomer has the mean weight of the members beside it, which gives it an equal share of the
-// round however the weight lies between them and any abstainers.
-fn Weights.logs_of(self, names: [Text]) -> List<F64> {
-  known = names.filter_map(name => @logs.get(name))
-  newcomer = if known.is_empty() { 0.0 } else { log_of_total(known) - F64(known.size).ln() }
-  names.map(name => @logs.get(name) else newcomer)
-}
+// A predictor has no weight until one of its rounds is scored. Those who are beside no member start
+// level.
+fn Weights.logs_of(self, names: [Text]) -> List<F64> { names.map(name => @logs.get(name) else 0.0) }
 
 // Shares a little weight back, and shrinks each predictor's by its loss. Those who took part keep
 // the total that they had between them, so an abstainer's part of the whole doesn't change either.
@@ -56,6 +56,23 @@ pub fn Weights.learn(edit self, names: [Text], losses: [F64]) {
 
   logs = relearned(edit @tuner, @logs_of(names), losses)
   for at, name in names { @logs[name] = logs[at] }
+}
+
+// Gives a weight to each newcomer that was on trial beside these members. That's their mean weight,
+// shrunk if it lost more than their weighted mean loss.
+pub fn Weights.admit(edit self, newcomers: [(Text, F64)], members: [Text], losses: [F64]) {
+  require members.size == losses.size, members.size > 0
+
+  logs = @logs_of(members)
+  mean_log = log_of_total(logs) - F64(logs.size).ln()
+
+  // Starting from the best keeps rounding from putting this below a loss that they all share.
+  best = losses.min() else never
+  var par = best
+  for at, share in to_shares(logs) { par += share * (losses[at] - best) }
+  for (name, loss) in newcomers {
+    @logs[name] = mean_log - @tuner.trial_penalty(loss, par, members.size)
+  }
 }
 
 fn relearned(edit tuner: Tuner, logs: [F64], losses: [F64]) -> List<F64> {

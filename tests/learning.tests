@@ -31,21 +31,22 @@ test "an abstainer keeps its weight and its tally" {
   expect weight(panel, "b") < weight(before, "b") / 100.0
 }
 
-test "a newcomer takes the same part of an abstainer's weight, whoever wins its round" {
+test "a newcomer takes a part of an abstainer's weight only if it does well" {
+  (truth, left) = each((0.0, 1.0 / 2.0), (5.0, 1.0 / 3.0), (10.0, 1.0 / 3.0))
   var panel = Panel.new()
   _ = play(edit panel, [("a", 1.0), ("b", 1.0)], 1.0)
-  _ = play(edit panel, [("a", 0.0), ("new", 10.0)], each(0.0, 5.0, 10.0))
-  expect weight(panel, "b").is_near(1.0 / 3.0, 1e-12)
+  _ = play(edit panel, [("a", 0.0), ("new", 10.0)], truth)
+  expect weight(panel, "b").is_near(left, 1e-12)
 }
 
-test "a newcomer has an equal share of its round, whoever abstains" {
+test "a newcomer has no share beside members, whoever abstains" {
   var panel = seasoned()
   for _ in 0..200 {
     _ = play(edit panel, [("a", 1.0), ("b", 50.0), ("c", 90.0)], 1.0)
   }
 
-  expect offer(edit panel, [("a", 0.0), ("b", 0.0), ("new", 3.0)]).blend.is_near(1.0, 1e-9)
-  expect offer(edit panel, [("b", 0.0), ("c", 0.0), ("new", 3.0)]).blend.is_near(1.0, 1e-9)
+  expect offer(edit panel, [("a", 0.0), ("b", 0.0), ("new", 3.0)]).blend == 0.0
+  expect offer(edit panel, [("b", 0.0), ("c", 0.0), ("new", 3.0)]).blend == 0.0
   expect offer(edit panel, [("new", 0.0), ("newer", 3.0)]).blend == 1.5
 }
 

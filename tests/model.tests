@@ -94,8 +94,8 @@ test "any calls agree with a plain history" (loss: Loss, horizon: Horizon, steps
   }
 }
 
-// Each newcomer adds to the whole, so every abstainer's part of it shrinks by one factor, whatever
-// was predicted. `whole` is the total weight, where each of the first members started with 1.
+// Each newcomer adds to the whole, so every abstainer's part of it shrinks by one factor. Beside no
+// member, a newcomer adds 1. `whole` is the total weight, in which the first members did that too.
 fn expect_abstainers_uncharged(
   before: Panel,
   after: Panel,
@@ -103,14 +103,12 @@ fn expect_abstainers_uncharged(
   edit whole: F64,
 ) {
   members = before.report().members
-  present = members.filter(member => predictions.has(member.name))
-  newcomer = if present.is_empty() {
-    1.0
+  grown = if members.any(member => predictions.has(member.name)) {
+    whole / members.sum(member => weight(after, member.name))
   } else {
-    whole * present.sum(member => member.weight) / F64(present.size)
+    whole + F64(predictions.size)
   }
 
-  grown = whole + F64(predictions.size - present.size) * newcomer
   for member in members {
     if predictions.has(member.name) { continue }
     expected = member.weight * whole / grown
@@ -143,13 +141,35 @@ data Plain {
 }
 
 fn Plain.play(edit self, offers: [(Text, F64)], truth: F64, loss: Loss) -> F64 {
-  known = offers.filter_map(((name, _)) => @logs.get(name))
-  unit = known.max() else 0.0
-  mean = if known.is_empty() { 1.0 } else { known.sum(log => (log - unit).exp()) / F64(known.size) }
-  for (name, _) in offers { _ = @logs.get_or_insert(name, unit + mean.ln()) }
+  if offers.all(((name, _)) => not @logs.has(name)) {
+    for (name, _) in offers { @logs[name] = 0.0 }
+  }
 
+  members = offers.filter(((name, _)) => @logs.has(name))
+  blend = @play_members(members, truth, loss)
+  (unit, total) = @total_of(members)
+  par = members.sum(((name, value)) => (@logs[name] - unit).exp() * cost(loss, value - truth))
+    / total
+  count = F64(members.size)
+  rate = max(((count + 1.0) * @horizon).ln() / @gaps, 1.0 / par)
+  for (name, value) in offers {
+    excess = max(cost(loss, value - truth) - par, 0.0)
+    newcomer = Entry { share: 0.0, shared: total / count, excess }
+    _ = @logs.get_or_insert(name, unit + newcomer.shrunk_log(rate))
+  }
+
+  blend
+}
+
+// Returns the logarithm of these members' largest weight, and their total in units of that weight.
+fn Plain.total_of(self, offers: [(Text, F64)]) -> (F64, F64) {
+  unit = offers.map(((name, _)) => @logs[name]).max() else never
+  (unit, offers.sum(((name, _)) => (@logs[name] - unit).exp()))
+}
+
+fn Plain.play_members(edit self, offers: [(Text, F64)], truth: F64, loss: Loss) -> F64 {
+  (unit, total) = @total_of(offers)
   count = F64(offers.size)
-  total = mean * count
   blend = offers.sum(((name, value)) => (@logs[name] - unit).exp() * value) / total
   if offers.size == 1 { return blend }
 
@@ -169,6 +189,7 @@ fn Plain.play(edit self, offers: [(Text, F64)], truth: F64, loss: Loss) -> F64 {
   }
 
   if gap_of(entries, rate) > 0.0 { @last_gap = gap_of(entries, rate) }
+  if @last_gap == 0.0 { @last_gap = entries.sum(entry => entry.excess) / count }
   mean_loss = capped.sum(entry => entry.share * (best + entry.excess))
   @peak /= 2.0
   for entry in capped { @peak = max(@peak, min(entry.excess, 3.0 * mean_loss)) }
