@@ -1,0 +1,43 @@
+// Whether a bad record outlasts a lucky round, and no more than that.
+import random
+import ../helpers { offer, play, weight }
+import ../panel { Loss, Panel }
+
+fn play_trio(edit panel: Panel, wild: F64, rounds: Int) {
+  for _ in 0..rounds {
+    _ = play(edit panel, [("leader", 101.0), ("close", 105.0), ("wild", wild)], 100.0)
+  }
+}
+
+test "one lucky round doesn't put a wild predictor ahead of the runner-up" {
+  var panel = Panel.new(each(Loss.all))
+  play_trio(edit panel, wild: 1100.0, rounds: 1000)
+  play_trio(edit panel, wild: 104.0, rounds: 1)
+  expect offer(edit panel, [("close", 105.0), ("wild", 1100.0)]).blend < 106.0
+}
+
+test "a wild predictor that has mended leads within twenty rounds, however wild it was" {
+  var panel = Panel.new(each(Loss.all))
+  play_trio(edit panel, wild: each(1100.0, 1e9, 1e100), rounds: 1000)
+  play_trio(edit panel, wild: 100.0, rounds: 20)
+  expect weight(panel, "wild") > 0.5
+}
+
+// The second predictor's mean squared error is 25.
+test "the runner-up has the weekends that the leader takes off" {
+  var total = 0.0, days = 0.0
+  for seed in 0..50 {
+    var panel = Panel.new(), rng = random.new(u64(seed))
+    for round in 0..1400 {
+      is_weekend = round % 7 >= 5
+      var offers = [5.0, 1000.0].map(noise => ("noise {noise}", 100.0 + noise * rng.normal()))
+      if not is_weekend { offers.push(("leader", 100.0 + rng.normal())) }
+      miss = play(edit panel, offers, 100.0) - 100.0
+      if round < 100 or not is_weekend { continue }
+      total += miss * miss
+      days += 1.0
+    }
+  }
+
+  expect total / days < 50.0
+}
