@@ -41,3 +41,57 @@ test "the runner-up has the weekends that the leader takes off" {
 
   expect total / days < 50.0
 }
+
+type Miss = Int where 0 <= it <= 20
+type Span = Int where 1 <= it <= 1000
+type Exponent = Int where -60 <= it <= 60
+type Wildness = Int where 1 <= it <= 30
+type Away = nobody | first | second
+
+// Two sound predictors always miss by the same amounts, and a wild one by ten times as much or
+// more.
+data Trio { exponent: Exponent, first: Miss, second: Miss, wildness: Wildness }
+
+fn Trio.wild_miss(self) -> F64 { F64(max(@first, @second) + 1) * 10.0.powi(@wildness) }
+
+fn Trio.play(self, edit panel: Panel, away: Away, wild_miss: F64) {
+  unit = 10.0.powi(@exponent)
+  var offers: List<(Text, F64)> = [("wild", unit * wild_miss)]
+  if away != :first { offers.push(("first", unit * F64(@first))) }
+  if away != :second { offers.push(("second", unit * F64(@second))) }
+  _ = play(edit panel, offers, 0.0)
+}
+
+test "no lucky round puts a far worse predictor ahead of another, whoever is away" (
+  loss: Loss,
+  horizon: Span,
+  trio: Trio,
+  history: List<Away>,
+  away: Away,
+  lucky_miss: Miss,
+) {
+  var panel = Panel.new(loss, horizon)
+  for earlier in List.filled(10, Away.nobody) + history {
+    trio.play(edit panel, earlier, trio.wild_miss())
+  }
+
+  trio.play(edit panel, away, F64(lucky_miss))
+  expect offer(edit panel, [("first", 0.0), ("wild", 1.0)]).blend < 0.5
+  expect offer(edit panel, [("second", 0.0), ("wild", 1.0)]).blend < 0.5
+}
+
+test "no record is so bad that a predictor can't come back from it" (
+  loss: Loss,
+  horizon: Span,
+  trio: Trio,
+  history: List<Away>,
+) {
+  sound = Trio { ..trio, first: max(trio.first, 1), second: max(trio.second, 1) }
+  var panel = Panel.new(loss, horizon)
+  for earlier in List.filled(10, Away.nobody) + history {
+    sound.play(edit panel, earlier, sound.wild_miss())
+  }
+
+  for _ in 0..200 { sound.play(edit panel, :nobody, 0.0) }
+  expect weight(panel, "wild") > 0.5
+}
