@@ -2,10 +2,7 @@
 
 ## Open questions
 - **Is a predictor still on trial in its other open rounds, once one is scored?** It's taken not to be. Their recorded blends leave it out, but it's a member when they're scored, so it wins or loses weight in them.
-- **Should a bad record count for longer?** It's taken that it shouldn't, since weight is shared back evenly. The cases below pay for that. Sharing back by past weights would remember more, but former leaders would come back ahead of those who never led.
-  - A leader is away two days in seven, and the others have noises of 5 and 1000. The blend's mean squared error on those days is about 900, where the better one's is 25.
-  - A predictor that's best except for a glitch in one round of 50 wins the lead back each time, so the blend suffers most of its glitches.
-  - If the truth is 100 and is once reported as 0, a predictor that's stuck at 0 spoils the next two blends.
+- **What is a "far worse record"?** It's taken to be a usual miss over three times a rival's, in the last six rounds. So a predictor that mends waits five rounds longer to come back, and so does one that glitched twice in six rounds. That costs the demo's blend 8%.
 
 ## Rules that must always hold
 1. The blend is never below the lowest prediction that I offered, or above the highest.
@@ -14,7 +11,7 @@
 4. No round is scored twice.
 5. A round is scored against the predictions and the blend from when I opened it, whatever has happened since.
 6. A call that's refused changes nothing.
-7. The blend follows whoever has been right lately, and no predictor is written off for good.
+7. The blend follows whoever has been right lately. One lucky round doesn't outweigh a long, far worse record, and still no predictor is written off for good.
 8. The report gives each member's loss and the blend's, over exactly the scored rounds that the member predicted in.
 9. A copy that a panel saved can be restored, and one with any of the contradictions that README.md lists is refused.
 10. Trying out a newcomer beside my members changes neither that round's blend nor how the members stand to each other after it.
@@ -25,7 +22,7 @@
 - A newcomer is in the report once one of its rounds is scored, and never leaves. A discarded round doesn't end its trial.
 - If none of a scored round's predictors is a member yet, they start with the weight that the first members started with.
 - Weight is shared back only among those who predicted in a round, so an abstainer neither pays nor collects.
-- A round with one member, or in which all of them lose the same, is tallied but moves no weight among them.
+- A round with one member, or in which all of them lose the same, is tallied but moves no weight among them, and doesn't go in their records. Nor does a round on trial.
 - For the first few rounds, before there's a rate to go by, nearly all the weight goes to the last round's winner. That happens again after a spell of over 30 rounds in which the leader loses next to nothing.
 - Only a rate that has settled outlasts a quiet spell. When the losses grow for good, that takes about 50 rounds for each factor of 10.
 - Under the defaults, a few truths that are 1000 times too large are forgotten in 50 to 100 rounds, whether or not some predictors are broken. It takes about three rounds more for each further factor of 10 in the losses, and longer under a longer horizon.

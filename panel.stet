@@ -7,6 +7,7 @@ pub module
 
 import json { Json }
 import ./blending { is_usable, max_magnitude }
+import ./doubting { Record }
 import ./scoring { check_total, is_charged, is_total, no_rounds }
 import ./tuning
 import ./weighting { Weights }
@@ -63,6 +64,7 @@ pub type Panel {
   rounds_scored: Int,
   blend_loss: F64,
   tallies: Map<Text, Tally>,
+  records: Map<Text, Record> = Map(),
 }
   claim @rounds_opened >= 0
   claim every round, _ in @pending { 1 <= round <= @rounds_opened }
@@ -74,8 +76,8 @@ pub type Panel {
   claim every name, _ in @tallies { @weights.logs.has(name) }
   claim every name, _ in @weights.logs { @tallies.has(name) }
 
-// A copy is refused if it breaks one of the claims above. The saved fields have no defaults, so
-// that one that's missing isn't quietly reset.
+// A copy is refused if it breaks one of the claims above. Only the fields that earlier releases
+// lacked have defaults, so that any other that's missing isn't quietly reset.
 pub Panel is Json { is_saved = true }
 pub Round is Json
 
@@ -194,7 +196,7 @@ pub fn Panel.score(edit self, round: Int, truth: F64) fails Refusal {
   @rounds_scored += 1
   @blend_loss += blend_loss
   check_total(@blend_loss)
-  reweigh(edit @weights, closed, truth, @loss)
+  reweigh(edit @weights, edit @records, @tallies, closed, truth, @loss)
   charge(edit @tallies, closed, truth, @loss)
   prove every name, tally in @tallies { tally.fits(@rounds_scored, @blend_loss) } by {
     scoring.stays_within(before.tally(name).blend_loss, before.blend_loss, blend_loss)
@@ -203,10 +205,18 @@ pub fn Panel.score(edit self, round: Int, truth: F64) fails Refusal {
 }
 
 // Moves weight among those who count in a round, and then makes members of any who were on trial.
-fn reweigh(edit weights: Weights, round: Round, truth: F64, loss: Loss) {
+fn reweigh(
+  edit weights: Weights,
+  edit records: Map<Text, Record>,
+  tallies: Map<Text, Tally>,
+  round: Round,
+  truth: F64,
+  loss: Loss,
+) {
   names = weights.counted(round.predictions)
   losses = names.map(name => loss.of(round.predictions[name], truth))
-  weights.learn(names, losses)
+  leaders = weights.leaders(names)
+  weights.learn(names, doubting.review(edit records, tallies, names, losses, leaders, loss))
   if names.size == round.predictions.size { return }
   newcomers = round.predictions.filter((name, _) => not weights.logs.has(name))
   weights.admit(newcomers.map((name, value) => (copy name, loss.of(value, truth))), names, losses)

@@ -31,6 +31,13 @@ pub fn Weights.shares(self, names: [Text]) -> List<Share> {
   to_shares(@logs_of(names))
 }
 
+// Returns whether each of these has the most weight among them.
+pub fn Weights.leaders(self, names: [Text]) -> List<Bool> {
+  logs = @logs_of(names)
+  top = logs.max() else return []
+  logs.map(log => log == top)
+}
+
 // A round's shares depend on the weights of those who take part in it, and on nobody else's.
 pub proof fn shares_ignore_others(a: Weights, b: Weights, names: [Text]) {
   require every name in names { identical(a.logs.get(name), b.logs.get(name)) }

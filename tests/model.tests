@@ -138,6 +138,8 @@ data Plain {
   peak: F64 = 0.0,
   settled: F64 = 0.0,
   quiet: Int = 0,
+  pasts: Map<Text, List<F64>> = Map(),    // Every loss.
+  records: Map<Text, List<F64>> = Map(),  // Those from rounds with a rival.
 }
 
 fn Plain.play(edit self, offers: [(Text, F64)], truth: F64, loss: Loss) -> F64 {
@@ -156,6 +158,7 @@ fn Plain.play(edit self, offers: [(Text, F64)], truth: F64, loss: Loss) -> F64 {
     excess = max(cost(loss, value - truth) - par, 0.0)
     newcomer = Entry { share: 0.0, shared: total / count, excess }
     _ = @logs.get_or_insert(name, unit + newcomer.shrunk_log(rate))
+    @pasts.get_or_insert(name, []).push(cost(loss, value - truth))
   }
 
   blend
@@ -167,17 +170,38 @@ fn Plain.total_of(self, offers: [(Text, F64)]) -> (F64, F64) {
   (unit, offers.sum(((name, _)) => (@logs[name] - unit).exp()))
 }
 
+// Returns the losses that these members learn from, and adds their real ones to their records.
+fn Plain.doubt(edit self, offers: [(Text, F64)], truth: F64, loss: Loss) -> Map<Text, F64> {
+  var losses = Map<Text, F64>(), usual = Map<Text, F64>()
+  for (name, value) in offers {
+    past = @pasts.get(name) else []
+    mean = if past.size < 2 { 0.0 } else { past.sum() / F64(past.size) }
+    edit record = @records.get_or_insert(name, [mean, mean, 0.0, 0.0, 0.0, 0.0])
+    usual[name] = record.last_items(6).sorted()[4]
+    losses[name] = cost(loss, value - truth)
+    record.push(losses[name])
+  }
+
+  far = cost(loss, 3.0)
+  Map.of(offers, ((name, _)) => {
+    is_behind = losses.any((rival, _) => @logs[rival] > @logs[name])
+    is_far_worse = losses.any((rival, lost) => usual[name] > far * max(lost, usual[rival]))
+    (copy name, max(losses[name], if is_behind and is_far_worse { usual[name] / far } else { 0.0 }))
+  })
+}
+
 fn Plain.play_members(edit self, offers: [(Text, F64)], truth: F64, loss: Loss) -> F64 {
   (unit, total) = @total_of(offers)
   count = F64(offers.size)
   blend = offers.sum(((name, value)) => (@logs[name] - unit).exp() * value) / total
   if offers.size == 1 { return blend }
 
-  best = offers.map(((_, value)) => cost(loss, value - truth)).min() else never
-  entries = offers.map(((name, value)) => {
+  losses = @doubt(offers, truth, loss)
+  best = losses.values().min() else never
+  entries = offers.map(((name, _)) => {
     share = (@logs[name] - unit).exp() / total
     shared = share + (1.0 / count - share) / @horizon
-    Entry { share, shared, excess: cost(loss, value - truth) - best }
+    Entry { share, shared, excess: losses[name] - best }
   })
 
   var rate = (count * @horizon).ln() / @gaps

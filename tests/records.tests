@@ -16,6 +16,29 @@ test "one lucky round doesn't put a wild predictor ahead of the runner-up" {
   expect offer(edit panel, [("close", 105.0), ("wild", 1100.0)]).blend < 106.0
 }
 
+test "rounds in which everyone ties don't clear a bad record" {
+  var panel = Panel.new(each(Loss.all))
+  play_trio(edit panel, wild: 1100.0, rounds: 100)
+  for _ in 0..20 {
+    _ = play(edit panel, [("leader", 0.0), ("close", 0.0), ("wild", 0.0)], 0.0)
+  }
+
+  play_trio(edit panel, wild: 104.0, rounds: 1)
+  expect offer(edit panel, [("close", 105.0), ("wild", 1100.0)]).blend < 106.0
+}
+
+test "a predictor that sat out some wrong truths doesn't get the blend for it" {
+  var panel = Panel.new(each(Loss.all))
+  play_trio(edit panel, wild: 1100.0, rounds: 100)
+  for _ in 0..3 {
+    _ = play(edit panel, [("leader", 101.0), ("close", 105.0)], 1e9)
+  }
+
+  for _ in 0..20 {
+    expect play(edit panel, [("leader", 101.0), ("close", 105.0), ("wild", 1100.0)], 100.0) < 200.0
+  }
+}
+
 test "a wild predictor that has mended leads within twenty rounds, however wild it was" {
   var panel = Panel.new(each(Loss.all))
   play_trio(edit panel, wild: each(1100.0, 1e9, 1e100), rounds: 1000)

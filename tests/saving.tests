@@ -30,6 +30,10 @@ test "a damaged copy is refused" {
     (`"rounds_opened":21`, `"rounds_opened":0`),
     (`"horizon":30`, `"horizon":0`),
     (`"total_gap":`, `"total_gap":-`),
+    (`"settled_gap":`, `"settled_gap":-`),
+    (`"quiet_rounds_left":`, `"quiet_rounds_left":9`),
+    (`"losses":[`, `"losses":[-`),
+    (`"losses":[`, `"losses":[0,`),
     (`"a":1.5`, `"a":1e200`),
     (`{"a":1.5,"b":2.5}`, `{}`),
   )
@@ -52,6 +56,26 @@ test "a copy from the first release is restored" {
   expect panel.tally("b") == Tally { rounds: 1, loss: 64.0, blend_loss: 9.0 }
   panel.score(2, 4.0)
   expect panel.tally("b") == Tally { rounds: 2, loss: 68.0, blend_loss: 18.0 }
+}
+
+// The last release without records wrote this, after 1000 rounds of 101, 105 and 1100 against 100.
+const without_records =
+  `{"loss":"squared","weights":{"tuner":{"horizon":100,"total_gap":5,"last_gap":333341,`
+    + `"peak":3.000000000000311},"logs":{"leader":1.0986122886681056,"close":-31.976637076185774,`
+    + `"wild":-759260.1799605428}},"rounds_opened":1000,"pending":[],"rounds_scored":1000,`
+    + `"blend_loss":113447.4444444444,"tallies":{`
+    + `"leader":{"rounds":1000,"loss":1000,"blend_loss":113447.4444444444},`
+    + `"close":{"rounds":1000,"loss":25000,"blend_loss":113447.4444444444},`
+    + `"wild":{"rounds":1000,"loss":1000000000,"blend_loss":113447.4444444444}}}`
+
+test "a bad record outlasts an upgrade, and a later save" {
+  var panel = json.decode<Panel>(without_records)
+  for wild in List.filled(each(0, 1, 2, 10), 1100.0) + [104.0] {
+    _ = play(edit panel, [("leader", 101.0), ("close", 105.0), ("wild", wild)], 100.0)
+    panel = json.decode<Panel>(json.encode(panel))
+  }
+
+  expect offer(edit panel, [("close", 105.0), ("wild", 1100.0)]).blend < 106.0
 }
 
 test "a copy that contradicts itself is refused" {
@@ -157,6 +181,17 @@ test "a copy with any one or two numbers damaged is refused, or works" {
   second = each(first..numbers)
   damaged = with_numbers(first_release, [(first, each(extremes)), (second, each(extremes))])
   if json.try_decode<Panel>(damaged) is some(panel) { expect_to_work(panel) }
+}
+
+test "a copy with records is refused or works, with any one number damaged or its records huge" {
+  saved = json.encode(busy_panel())
+  damaged = with_numbers(saved, [(each(0..20), each(extremes))])
+  (before, rest) = damaged.cut_text(`"losses":[`)
+  (_, after) = (rest else never).cut(']')
+  losses = List.filled(6, each(extremes)).join(",")
+  for text in [copy damaged, "{before}\"losses\":[{losses}]{after else never}"] {
+    if json.try_decode<Panel>(text) is some(panel) { expect_to_work(panel) }
+  }
 }
 
 test "a panel that has used every round number refuses to open another" {

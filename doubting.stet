@@ -1,0 +1,88 @@
+// Remembers each member's last few losses, so that one lucky round can't wipe out a bad record.
+//
+// The weights can't do that. Sharing back lifts everyone who is far behind to the same level, and
+// then only the latest round tells them apart.
+
+import json { Json }
+import ./blending { max_magnitude }
+import ./scoring { Loss, Tally, no_rounds }
+
+// A longer record would keep a mended predictor waiting, and a shorter one would let a few lucky
+// rounds clear it.
+const record_size = 6
+
+// One miss is far worse than another if it's over this many times as large.
+const far_worse = 3.0
+
+const max_loss = (2.0 * max_magnitude) * (2.0 * max_magnitude)
+
+type PastLoss = F64 where 0.0 <= it <= max_loss
+
+// The oldest loss is first. A round from before the record began counts as 0.
+pub type Record { losses: [PastLoss; record_size] }
+
+pub Record is Json
+
+// Starts a record. A member may have a past already, as in a copy from before records were kept.
+// Its mean loss then stands in, but only until there are losses to go by, since it never fades.
+fn Record.new(past: Tally) -> Record {
+  // Rounding, or damage to a saved tally, can make a mean that's more than any loss.
+  mean = if past.rounds > 1 { min(past.loss / F64(past.rounds), max_loss) } else { 0.0 }
+  Record { losses: [mean, mean, 0.0, 0.0, 0.0, 0.0] }
+}
+
+fn Record.add(edit self, loss: F64) {
+  for at in 1..record_size { @losses[at - 1] = @losses[at] }
+  @losses[record_size - 1] = loss
+}
+
+// The usual loss is the second largest, so that one glitch isn't a bad record.
+fn Record.usual(self) -> F64 {
+  var largest = 0.0, second = 0.0
+  for loss in @losses {
+    second = max(second, min(loss, largest))
+    largest = max(largest, loss)
+  }
+
+  second
+}
+
+// Adds a round's losses to its members' records, and returns those that the weights should learn
+// from. The tallies are from before the round.
+pub fn review(
+  edit records: Map<Text, Record>,
+  tallies: Map<Text, Tally>,
+  names: [Text],
+  losses: [F64],
+  leaders: [Bool],
+  loss: Loss,
+) -> List<F64> {
+  require losses.size == names.size, leaders.size == names.size
+
+  // A tie says nothing about who is better, so a run of flat days doesn't clear a bad record.
+  if losses.all(other => other == losses[0]) { return copy losses }
+  var showings = List<Showing>()
+  for at, name in names {
+    edit record = records.get_or_insert_by(name, () => Record.new(tallies.get(name) else no_rounds))
+    showings.push(Showing { loss: losses[at], usual: record.usual(), is_leading: leaders[at] })
+    record.add(losses[at])
+  }
+
+  doubted_losses(showings, loss)
+}
+
+// A member of a round that's being scored. It leads if nobody in the round has more weight.
+data Showing { loss: F64, usual: F64, is_leading: Bool }
+
+// A member is doubted if its usual miss is far worse than both what some rival usually misses by
+// and what that rival just did. A round that's far better than its usual one is put down to luck.
+//
+// A leader is never doubted, or an old mishap could hand its weight to someone who sat that out.
+fn doubted_losses(showings: [Showing], loss: Loss) -> List<F64> {
+  proven = showings.map(showing => max(showing.loss, showing.usual)).min() else return []
+  showings.map(showing => {
+    credible = showing.usual / loss.of(far_worse, 0.0)
+    is_doubted = not showing.is_leading and credible > proven
+    if is_doubted { max(showing.loss, credible) } else { showing.loss }
+  })
+}

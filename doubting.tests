@@ -1,0 +1,39 @@
+fn usual_after(past: Tally, losses: [F64]) -> F64 {
+  var record = Record.new(past)
+  for loss in losses { record.add(loss) }
+  record.usual()
+}
+
+test "the usual loss is the second largest of the last six" {
+  expect usual_after(no_rounds, [9.0]) == 0.0
+  expect usual_after(no_rounds, [9.0, 9.0]) == 9.0
+  expect usual_after(no_rounds, [7.0, 1.0, 2.0, 1e9, 3.0, 1.0]) == 7.0
+  expect usual_after(no_rounds, [7.0, 1.0, 2.0, 1e9, 3.0, 1.0, 0.0]) == 3.0
+}
+
+test "a past of several rounds stands in until there are losses to go by" {
+  past = Tally { rounds: 10, loss: 500.0, blend_loss: 0.0 }
+  expect usual_after(past, []) == 50.0
+  expect usual_after(past, [2.0]) == 2.0
+  expect usual_after(past, [80.0]) == 50.0
+  expect usual_after(Tally { ..past, rounds: 1 }, []) == 0.0
+}
+
+fn behind(loss: F64, usual: F64) -> Showing { Showing { loss, usual, is_leading: false } }
+
+fn leading(loss: F64, usual: F64) -> Showing { Showing { loss, usual, is_leading: true } }
+
+test "a doubted member is taken to have missed by a third of its usual miss at least" {
+  showings = [leading(1.0, 2.0), behind(0.0, 900.0), behind(500.0, 900.0)]
+  expect doubted_losses(showings, :squared) == [1.0, 100.0, 500.0]
+  expect doubted_losses(showings, :absolute) == [1.0, 300.0, 500.0]
+}
+
+test "nobody is doubted unless a rival is far better, both usually and in this round" {
+  rival = each(leading(100.0, 1.0), leading(1.0, 100.0))
+  expect doubted_losses([rival, behind(0.0, 900.0)], :squared) == [rival.loss, 0.0]
+}
+
+test "a leader isn't doubted" {
+  expect doubted_losses([leading(0.0, 900.0), behind(1.0, 1.0)], :squared) == [0.0, 1.0]
+}
