@@ -202,3 +202,22 @@ test "a panel that has used every round number refuses to open another" {
   expect panel.open(Map()) is none
   panel.score(last, 1.0)
 }
+
+fn with_totals(panel: Panel, rounds: Int, blend_loss: F64) -> Text {
+  report = panel.report()
+  saved = json.encode(panel)
+  totals =
+    "\"rounds_scored\":{report.rounds_scored},\"blend_loss\":{json.encode(report.blend_loss)},"
+  expect saved.contains(totals)
+  saved
+    .replace(totals, "\"rounds_scored\":{rounds},\"blend_loss\":{json.encode(blend_loss)},")
+    .replace("\"rounds_opened\":{panel.rounds_opened},", "\"rounds_opened\":{rounds},")
+}
+
+test "a copy whose totals are more than its tallies account for is refused" {
+  var panel = Panel.new()
+  _ = play(edit panel, [("a", 1.0), ("b", 3.0)], 0.0)
+  expect json.decode<Panel>(with_totals(panel, 1, 4.0)) == panel
+  (rounds, blend_loss) = each((1, 400.0), (50, 4.0))
+  expect json.decode<Panel>(with_totals(panel, rounds, blend_loss)) fails json.Error { .. }
+}
