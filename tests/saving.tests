@@ -1,6 +1,6 @@
 import json
 import ../helpers { offer, play }
-import ../panel { Panel, Tally }
+import ../panel { Loss, Panel, Tally }
 
 // Round 1 is still open, and rounds 2 to 21 are scored.
 fn busy_panel() -> Panel {
@@ -220,4 +220,37 @@ test "a copy whose totals are more than its tallies account for is refused" {
   expect json.decode<Panel>(with_totals(panel, 1, 4.0)) == panel
   (rounds, blend_loss) = each((1, 400.0), (50, 4.0))
   expect json.decode<Panel>(with_totals(panel, rounds, blend_loss)) fails json.Error { .. }
+}
+
+type Name = ann | bo | cy
+type Pick = Int where 0 <= it <= 8
+
+// Their losses are of such different sizes that the sums round.
+const misses = [0.0, 0.1, 0.7, 3.0, 1e8, 1.3e16, 1e100, 1e-155, 5e-324]
+
+test "a copy's totals may reach what its tallies add up to, and go no further" (
+  loss: Loss,
+  rounds: List<(Name, Name, Pick)>,
+) {
+  var panel = Panel.new(loss)
+  for (one, other, pick) in rounds {
+    _ = play(edit panel, [(copy one.name, misses[pick]), (copy other.name, misses[pick])], 0.0)
+    expect json.decode<Panel>(json.encode(panel)) == panel
+    members = panel.report().members
+    most_rounds = members.sum(member => member.tally.rounds)
+    most_loss = members.sum(member => member.tally.blend_loss)
+    expect json.try_decode<Panel>(with_totals(panel, most_rounds, most_loss)) is not none
+    expect json.try_decode<Panel>(with_totals(panel, most_rounds + 1, most_loss)) is none
+    too_much = most_loss * (1.0 + 1e-11) + 5e-324
+    expect json.try_decode<Panel>(with_totals(panel, most_rounds, too_much)) is none
+  }
+}
+
+// Each small loss is just over half of the total's last digit, so it always rounds up there.
+test "a copy is restored though every round's rounding went the same way" {
+  (first, small) = each((1.0, 1.2e-16), (1e100, 1e84))
+  var panel = Panel.new(:absolute)
+  _ = play(edit panel, [("a", first)], 0.0)
+  for _ in 0..100_000 { _ = play(edit panel, [("b", small)], 0.0) }
+  expect json.decode<Panel>(json.encode(panel)) == panel
 }
