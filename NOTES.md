@@ -13,7 +13,7 @@
 6. A call that's refused changes nothing.
 7. The blend follows whoever has been right lately. One lucky round doesn't outweigh a long, far worse record, and still no predictor is written off for good.
 8. The report gives each member's loss and the blend's, over exactly the scored rounds that the member predicted in.
-9. A copy that a panel saved can be restored, and one with any of the contradictions that README.md lists is refused.
+9. Every copy that a panel saved, in this version or an earlier one, can be restored, and one with any of the contradictions that README.md lists is refused.
 10. Trying out a newcomer beside my members changes neither that round's blend nor how the members stand to each other after it.
 
 ## Other rules

@@ -36,7 +36,7 @@ A call fails with a `Refusal` if its round isn't open, or if a number isn't usab
 
 `json.encode(demand)` saves a panel with its open rounds, and `json.decode<Panel>(saved)` restores it. Save before you hand out a round's number, since an older copy would use that number again.
 
-A copy is refused if a field is missing or out of range, or if it contradicts itself: a blend outside its round's predictions, more rounds scored than were closed, a tally that's negative or more than the panel's totals, or a member that lacks a weight or a tally. There's no checksum, so damage that leaves a possible value, such as a changed weight, isn't noticed.
+A copy is refused if a field is missing or out of range, or if it contradicts itself: a blend outside its round's predictions, more rounds scored than were closed, a tally that's negative or more than the panel's totals, more rounds scored than the tallies add up to, a total loss for the blend that's more than theirs add up to (by over 9e-16 of it for each round, which allows for rounding), or a member that lacks a weight or a tally. Copies from earlier releases are restored, so the fields that they lack (`records`, `settled_gap` and `quiet_rounds_left`) may be missing. There's no checksum, so damage that leaves a possible value, such as a changed weight, isn't noticed.
 
 ## How it learns
 The blend is the weighted mean of the members' predictions. Scoring moves weight only among the round's members, in four steps:
@@ -60,11 +60,11 @@ The panel mostly remembers the last few rounds, so it can't protect you from eve
 - After any calls on a new panel, the report has the right count of scored rounds and the right total loss for the blend. It lists each predictor that has had a round scored, once, and nobody else. Each one's tally adds up the squared or absolute misses of its recorded predictions, and of the recorded blends, over just its own rounds. The sums are in floating point, in the order of scoring.
 - Regret is the blend's loss less the member's, and is negative exactly when the blend lost less. No loss is negative, and an exact prediction loses nothing.
 - A refused call changes nothing.
-- No run of calls leads to any of the contradictions for which a saved copy is refused.
+- No run of calls leads to any of the contradictions for which a saved copy is refused, apart from a total loss that's more than the tallies add up to. That one is checked on every save, with a panic.
 
 The proofs cover calls that return. That every weight, share and total stays a finite number is checked on every call, with a panic, and tested on extreme values.
 
 ## What's only tested
 - **How the weights move.** They're compared with a plain model, and tried on simulated data with changing leaders, abstentions, newcomers, wild values, lucky guesses and quiet spells, and with runs of wrong truths while some predictors are stuck. Of two predictors, the one that always missed by over twice as much counts for less, on generated histories. On others, one that missed by ten times as much stays behind after a lucky round, whoever is away, and leads once it has mended. There's no proved bound on regret.
 - **The weights in the report,** which are only proved to be from 0 to 1, and the order of its members. The weights are parts of a whole. An abstainer's stays the same, apart from rounding, unless a newcomer joins. Then every abstainer's shrinks by the same factor. With a and b at a half each, scoring a round of a and a newcomer leaves b at a third if the newcomer did as well as a, and near a half if it did far worse.
-- **Saving.** A restored panel equals the original. A sample copy, with any one or two of its named numbers replaced by extreme ones, is either refused or carries on without a panic.
+- **Saving.** A restored panel equals the original, and rounding never takes a sound copy's total loss too far above its tallies'. A sample copy, with any one or two of its named numbers replaced by extreme ones, is either refused or carries on without a panic.

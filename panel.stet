@@ -8,7 +8,7 @@ pub module
 import json { Json }
 import ./blending { is_usable, max_magnitude }
 import ./doubting { Record }
-import ./scoring { check_total, is_charged, is_total, no_rounds }
+import ./scoring { check_total, is_accounted_for, is_charged, is_total, no_rounds }
 import ./tuning
 import ./weighting { Weights }
 
@@ -64,6 +64,33 @@ pub type Panel {
   rounds_scored: Int,
   blend_loss: F64,
   tallies: Map<Text, Tally>,
+  records: Map<Text, Record>,
+}
+  claim @rounds_opened >= 0
+  claim every round, _ in @pending { 1 <= round <= @rounds_opened }
+  claim 0 <= @rounds_scored <= @rounds_opened - @pending.size
+  claim is_total(@blend_loss)
+  claim if @rounds_scored == 0 { @blend_loss == 0.0 }
+  claim @tallies.is_empty() == (@rounds_scored == 0)
+  claim every _, tally in @tallies { tally.fits(@rounds_scored, @blend_loss) }
+  claim @rounds_scored <= @tallies.values().sum(tally => tally.rounds)
+  claim every name, _ in @tallies { @weights.logs.has(name) }
+  claim every name, _ in @weights.logs { @tallies.has(name) }
+
+// A panel as it's saved. A copy is refused if it breaks one of these claims, which are Panel's and
+// one more. The last can't be on Panel, since the prover doesn't follow the rounding of such large
+// sums, and as a tested claim it would block proofs about any code that edits a panel.
+//
+// Only the fields that earlier releases lacked have defaults, so that any other that's missing
+// isn't quietly reset.
+type Saved {
+  loss: Loss,
+  weights: Weights,
+  rounds_opened: Int,
+  pending: Map<Int, Round>,
+  rounds_scored: Int,
+  blend_loss: F64,
+  tallies: Map<Text, Tally>,
   records: Map<Text, Record> = Map(),
 }
   claim @rounds_opened >= 0
@@ -73,13 +100,39 @@ pub type Panel {
   claim if @rounds_scored == 0 { @blend_loss == 0.0 }
   claim @tallies.is_empty() == (@rounds_scored == 0)
   claim every _, tally in @tallies { tally.fits(@rounds_scored, @blend_loss) }
+  claim @rounds_scored <= @tallies.values().sum(tally => tally.rounds)
   claim every name, _ in @tallies { @weights.logs.has(name) }
   claim every name, _ in @weights.logs { @tallies.has(name) }
+  claim is_accounted_for(@blend_loss, @rounds_scored, @tallies.values())
 
-// A copy is refused if it breaks one of the claims above. Only the fields that earlier releases
-// lacked have defaults, so that any other that's missing isn't quietly reset.
-pub Panel is Json { is_saved = true }
+pub Saved is Json
 pub Round is Json
+pub Panel is Json { is_saved = true }
+
+pub Panel is StandIn {
+  fn stand_in(self) -> Saved {
+    if not is_accounted_for(@blend_loss, @rounds_scored, @tallies.values()) {
+      panic("the tallies don't account for the blend's loss")
+    }
+
+    Saved {
+      loss: @loss,
+      weights: @weights,
+      rounds_opened: @rounds_opened,
+      pending: @pending,
+      rounds_scored: @rounds_scored,
+      blend_loss: @blend_loss,
+      tallies: @tallies,
+      records: @records,
+    }
+  }
+
+  fn from_stand_in(take saved: Saved) -> Panel? {
+    Saved { loss, weights, rounds_opened, pending, rounds_scored, blend_loss, tallies, records } =
+      take saved
+    Panel { loss, weights, rounds_opened, pending, rounds_scored, blend_loss, tallies, records }
+  }
+}
 
 // The horizon is about how many rounds you expect a predictor to stay the best. A shorter one
 // follows a new leader sooner, and a longer one is steadier when the data is noisy.
@@ -94,6 +147,7 @@ pub fn Panel.new(loss: Loss = :squared, horizon: Horizon = 100) -> Panel {
     rounds_scored: 0,
     blend_loss: 0.0,
     tallies: Map(),
+    records: Map(),
   }
 }
 

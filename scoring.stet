@@ -1,5 +1,6 @@
 // Measures predictions against the truth, and keeps the totals.
 
+import math
 import ./blending { is_usable }
 
 // How much a miss costs. Squared loss punishes large misses most, and suits forecasts of a mean.
@@ -42,6 +43,14 @@ pub const no_rounds = Tally { rounds: 0, loss: 0.0, blend_loss: 0.0 }
 // Whether this could be a member's tally in a panel that has these totals.
 internal fn Tally.fits(self, rounds: Int, blend_loss: F64) -> Bool {
   1 <= @rounds <= rounds and is_total(@loss) and 0.0 <= @blend_loss <= blend_loss
+}
+
+// Whether these tallies account for the blend's total loss over so many rounds. Each round is in
+// the total once, and in at least one tally. Its rounding can part them by an epsilon of the total,
+// and the rest of the margin is for the rounding here.
+pub fn is_accounted_for(blend_loss: F64, rounds: Int, tallies: [Tally]) -> Bool {
+  unexplained = blend_loss - math.exact_sum(tallies.map(tally => tally.blend_loss))
+  unexplained <= 4.0 * F64.epsilon() * F64(rounds) * blend_loss
 }
 
 // Whether `after` is `before` with exactly one more round, that had these losses.
