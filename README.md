@@ -54,6 +54,7 @@ The panel mostly remembers the last few rounds, so it can't protect you from eve
 ## What's proved
 - The blend lies between the lowest and highest predictions offered. (The mean is held to that range, against rounding. That it's the right mean is only tested.)
 - A round with no predictions gives no answer, and one with usable predictions gives one, unless the round numbers have run out.
+- A round that has a member blends exactly as it would without its newcomers.
 - Scoring a round leaves an abstainer's tally and stored weight exactly as they were. Those who sat it out are blended with each other just as they would have been, even if newcomers joined in it.
 - An open round can be scored with any usable truth. After that, scoring it again is refused, whatever calls come between.
 - A round records the predictions that were offered and the blend that was returned, and no call alters them while it's open. `open_rounds()` lists exactly the open ones, oldest first.
@@ -66,5 +67,6 @@ The proofs cover calls that return. That every weight, share and total stays a f
 
 ## What's only tested
 - **How the weights move.** They're compared with a plain model, and tried on simulated data with changing leaders, abstentions, newcomers, wild values, lucky guesses and quiet spells, and with runs of wrong truths while some predictors are stuck. Of two predictors, the one that always missed by over twice as much counts for less, on generated histories. On others, one that missed by ten times as much stays behind after a lucky round, whoever is away, and leads once it has mended. There's no proved bound on regret.
+- **Scoring a newcomer's trial.** On generated histories, the members go on to exactly the blends that they'd have given without it, and it starts where it should.
 - **The weights in the report,** which are only proved to be from 0 to 1, and the order of its members. The weights are parts of a whole. An abstainer's stays the same, apart from rounding, unless a newcomer joins. Then every abstainer's shrinks by the same factor. With a and b at a half each, scoring a round of a and a newcomer leaves b at a third if the newcomer did as well as a, and near a half if it did far worse.
 - **Saving.** A restored panel equals the original, and rounding never takes a sound copy's total loss too far above its tallies'. A sample copy, with any one or two of its named numbers replaced by extreme ones, is either refused or carries on without a panic.

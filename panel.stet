@@ -178,7 +178,13 @@ pub fn Panel.open(edit self, take predictions: Map<Text, F64>) -> Forecast? fail
   }
 
   claim if succeeds and result is some(forecast) {
-    identical(forecast.blend, blend_of(offered, old @weights))
+    identical(
+      forecast.blend,
+      blending.blend(
+        (old @weights).counted(offered).map(name => offered[name]),
+        (old @weights).shares((old @weights).counted(offered)),
+      ),
+    )
   }
 
   claim every other: Int {
@@ -193,15 +199,11 @@ pub fn Panel.open(edit self, take predictions: Map<Text, F64>) -> Forecast? fail
 
   if predictions.is_empty() { return none }
   if @rounds_opened == Int.max_value() { fail Refusal.out_of_rounds }
-  blend = blend_of(predictions, @weights)
+  names = @weights.counted(predictions)
+  blend = blending.blend(names.map(name => predictions[name]), @weights.shares(names))
   @rounds_opened += 1
   @pending[@rounds_opened] = Round { predictions, blend }
   Forecast { round: @rounds_opened, blend }
-}
-
-fn blend_of(predictions: Map<Text, F64>, weights: Weights) -> F64 {
-  names = weights.counted(predictions)
-  blending.blend(names.map(name => predictions[name]), weights.shares(names))
 }
 
 // Reports the truth for an open round, and closes it. Each predictor that took part is charged for
@@ -267,13 +269,29 @@ fn reweigh(
   truth: F64,
   loss: Loss,
 ) {
+  claim every name: Text {
+    if round.predictions.has(name) {
+      weights.logs.has(name)
+    } else {
+      identical(weights.logs.get(name), (old weights).logs.get(name))
+    }
+  }
+
   names = weights.counted(round.predictions)
   losses = names.map(name => loss.of(round.predictions[name], truth))
   leaders = weights.leaders(names)
   weights.learn(names, doubting.review(edit records, tallies, names, losses, leaders, loss))
-  if names.size == round.predictions.size { return }
-  newcomers = round.predictions.filter((name, _) => not weights.logs.has(name))
-  weights.admit(newcomers.map((name, value) => (copy name, loss.of(value, truth))), names, losses)
+  var newcomers = Map<Text, F64>()
+  for name, value in round.predictions {
+    invariant every other: Text {
+      newcomers.has(other)
+        == (round.predictions.has(other) and not _rest.has(other) and not weights.logs.has(other))
+    }
+
+    if not weights.logs.has(name) { newcomers[name] = loss.of(value, truth) }
+  }
+
+  if not newcomers.is_empty() { weights.admit(newcomers, names, losses) }
 }
 
 // Adds a round to the tally of each predictor that took part in it.
@@ -293,8 +311,29 @@ fn charge(edit tallies: Map<Text, Tally>, round: Round, truth: F64, loss: Loss) 
     }
   }
 
+  claim tallies.values().sum(tally => tally.rounds)
+    > (old tallies).values().sum(tally => tally.rounds)
+
   blend_loss = loss.of(round.blend, truth)
   for name, value in round.predictions {
+    invariant every other: Text {
+      if not _rest.has(other) and round.predictions.get(other) is some(predicted) {
+        tallies.get(other) is some(tally)
+          and is_total(tally.loss)
+          and is_charged(
+            (old tallies).get(other) else no_rounds,
+            tally,
+            loss.of(predicted, truth),
+            blend_loss,
+          )
+      } else {
+        identical(tallies.get(other), (old tallies).get(other))
+      }
+    }
+
+    invariant tallies.values().sum(tally => tally.rounds) + _rest.size()
+      == (old tallies).values().sum(tally => tally.rounds) + round.predictions.size
+
     edit tally = tallies.get_or_insert(name, no_rounds)
     tally = tally.with_round(loss.of(value, truth), blend_loss)
     check_total(tally.loss)

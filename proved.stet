@@ -45,8 +45,33 @@ pub fn are_blended_alike(
 
   var unscored = copy panel, scored = copy panel
   scored.score(round, truth)
-  proof shares_ignore_others(unscored.stored_weights(), scored.stored_weights(), predictions.keys())
+  spec before = unscored.stored_weights()
+  spec after = scored.stored_weights()
+  prove every name in predictions.keys() { identical(before.logs.get(name), after.logs.get(name)) }
+  proof filter_same(predictions.keys(), name => before.logs.has(name), name => after.logs.has(name))
+  prove identical(before.counted(predictions), after.counted(predictions))
+  proof shares_ignore_others(before, after, before.counted(predictions))
   unscored.open(predictions)?.blend == scored.open(predictions)?.blend
+}
+
+// Newcomers make no difference to the blend of a round that has a member. A member is a predictor
+// that has had a round scored.
+pub fn are_newcomers_ignored(panel: Panel, predictions: Map<Text, F64>) -> Bool {
+  require predictions.any((name, _) => panel.tally(name).rounds > 0)
+
+  claim if succeeds { result }
+
+  var tried = copy panel, untried = copy panel
+  members = predictions.filter((name, _) => panel.tally(name).rounds > 0)
+  spec names = panel.stored_weights().counted(predictions)
+  prove identical(
+    members.keys(),
+    predictions.keys().filter(name => panel.stored_weights().logs.has(name)),
+  )
+  prove identical(names, members.keys())
+  prove identical(names, panel.stored_weights().counted(members))
+  prove identical(names.map(name => predictions[name]), names.map(name => members[name]))
+  tried.open(predictions)?.blend == untried.open(members)?.blend
 }
 
 // After any calls on a new panel, its report agrees with books that were kept beside it, both in

@@ -19,6 +19,10 @@ pub fn Weights.new(horizon: Horizon) -> Weights {
 // Returns those who count in a round. Newcomers are on trial, so they only count if there's no
 // member beside them.
 pub fn Weights.counted(self, predictions: Map<Text, F64>) -> List<Text> {
+  claim every name in result { predictions.has(name) }
+  spec members = predictions.keys().filter(name => @logs.has(name))
+  claim identical(result, if members.is_empty() { predictions.keys() } else { members })
+
   var names = predictions.keys()
   if names.any(name => @logs.has(name)) { names.retain(name => @logs.has(name)) }
   names
@@ -67,8 +71,16 @@ pub fn Weights.learn(edit self, names: [Text], losses: [F64]) {
 
 // Gives a weight to each newcomer that was on trial beside these members. That's their mean weight,
 // shrunk if it lost more than their weighted mean loss.
-pub fn Weights.admit(edit self, newcomers: [(Text, F64)], members: [Text], losses: [F64]) {
+pub fn Weights.admit(edit self, newcomers: Map<Text, F64>, members: [Text], losses: [F64]) {
   require members.size == losses.size, members.size > 0
+
+  claim every name: Text {
+    if newcomers.has(name) {
+      @logs.has(name)
+    } else {
+      identical(@logs.get(name), (old @logs).get(name))
+    }
+  }
 
   logs = @logs_of(members)
   mean_log = log_of_total(logs) - F64(logs.size).ln()
@@ -77,7 +89,7 @@ pub fn Weights.admit(edit self, newcomers: [(Text, F64)], members: [Text], losse
   best = losses.min() else never
   var par = best
   for at, share in to_shares(logs) { par += share * (losses[at] - best) }
-  for (name, loss) in newcomers {
+  for name, loss in newcomers {
     @logs[name] = mean_log - @tuner.trial_penalty(loss, par, members.size)
   }
 }
