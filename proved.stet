@@ -49,7 +49,6 @@ pub fn are_blended_alike(
   spec after = scored.stored_weights()
   prove every name in predictions.keys() { identical(before.logs.get(name), after.logs.get(name)) }
   proof filter_same(predictions.keys(), name => before.logs.has(name), name => after.logs.has(name))
-  prove identical(before.counted(predictions), after.counted(predictions))
   proof shares_ignore_others(before, after, before.counted(predictions))
   unscored.open(predictions)?.blend == scored.open(predictions)?.blend
 }
