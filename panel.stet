@@ -281,6 +281,7 @@ fn reweigh(
   losses = names.map(name => loss.of(round.predictions[name], truth))
   leaders = weights.leaders(names)
   weights.learn(names, doubting.review(edit records, tallies, names, losses, leaders, loss))
+  if names.size == round.predictions.size { return }
   var newcomers = Map<Text, F64>()
   for name, value in round.predictions {
     invariant every other: Text {
@@ -291,7 +292,7 @@ fn reweigh(
     if not weights.logs.has(name) { newcomers[name] = loss.of(value, truth) }
   }
 
-  if not newcomers.is_empty() { weights.admit(newcomers, names, losses) }
+  weights.admit(newcomers, names, losses)
 }
 
 // Adds a round to the tally of each predictor that took part in it.
