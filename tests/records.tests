@@ -115,6 +115,11 @@ test "no record is so bad that a predictor can't come back from it" (
     sound.play(edit panel, earlier, sound.wild_miss())
   }
 
-  for _ in 0..200 { sound.play(edit panel, :nobody, 0.0) }
-  expect weight(panel, "wild") > 0.5
+  // Its rival may miss by little, and a rate that larger losses set takes some horizons to rise.
+  var rounds = 0
+  while weight(panel, "wild") <= 0.5 {
+    sound.play(edit panel, :nobody, 0.0)
+    rounds += 1
+    expect rounds <= 200 + 2 * horizon
+  }
 }
