@@ -3,6 +3,7 @@
 ## Open questions
 - **Is a predictor still on trial in its other open rounds, once one is scored?** It's taken not to be. Their recorded blends leave it out, but it's a member when they're scored, so it wins or loses weight in them.
 - **What is a "far worse record"?** It's taken to be a usual miss over three times a rival's, in the last six rounds. So a predictor that mends waits five rounds longer to come back, and so does one that glitched twice in six rounds. That costs the demo's blend 8%.
+- **Are the "others" of a lucky round just those who predicted in it?** It's taken that they are, since an abstainer's weight can't move (rule 3). At a low rate, a predictor that's ten times worse can pass one that's away and far behind, and a lucky round can help it to. Charging a lucky round as a fully usual one would end that help, but raises the error on mostly-zero sales by an eighth, to near the 1.1 that you allow.
 
 ## Rules that must always hold
 1. The blend is never below the lowest prediction that I offered, or above the highest.

@@ -32,7 +32,7 @@ demo/main.stet is a longer example, with abstentions, a newcomer and a leader th
 | `tally(name)` | Gives a member's loss and the blend's, over the rounds that it predicted in. `regret()` is negative if the blend did better. |
 | `open_rounds()`, `recorded(round)` | List the open rounds, and give one's predictions and blend. |
 
-A call fails with a `Refusal` if its round isn't open, or if a number isn't usable: NaN, or beyond ±1e100, where sums of squared losses could overflow. `open` also fails if the round numbers have run out, which only a damaged saved copy can bring about. `open` and `score` take time in proportion to the round's predictions, about 3 µs together for ten.
+A call fails with a `Refusal` if its round isn't open, or if a number isn't usable: NaN, or beyond ±1e100, where sums of squared losses could overflow. `open` also fails if the round numbers have run out, which only a damaged saved copy can bring about. `open` and `score` take time in proportion to the round's predictions, 3 to 4 µs together for ten.
 
 `json.encode(demand)` saves a panel with its open rounds, and `json.decode<Panel>(saved)` restores it. Save before you hand out a round's number, since an older copy would use that number again.
 
@@ -42,14 +42,14 @@ A copy is refused if a field is missing or out of range, or if it contradicts it
 The blend is the weighted mean of the members' predictions. Scoring moves weight only among the round's members, in four steps:
 1. Luck is discounted. A member's usual miss is the second largest of its last six. If that's over three times both a rival's usual miss and that rival's miss in this round, the member is taken to have missed by at least a third of it, unless it has the most weight in the round. So one that has mended is believed from its sixth good round. Tallies always have the real loss.
 2. One part in `horizon` of their weight is shared out evenly, so that a former leader can recover.
-3. The rate is tuned as in AdaHedge, with a fading memory and a limit on what one freak round counts for. It stays low enough that a useless predictor seldom gains much by luck, it recovers from a run of huge losses even if some predictors are broken, and it outlasts a quiet spell of up to 30 rounds. tuning.stet has the details.
+3. The rate is tuned as in AdaHedge, with a fading memory and a limit on what one freak round counts for. It stays low enough that a useless predictor seldom gains much by luck, and it recovers from a run of huge losses even if some predictors are broken. It outlasts a quiet spell of up to 30 rounds, and takes a longer one for a change of scale. tuning.stet has the details.
 4. Each weight is multiplied by e^(−rate × loss), and they're scaled back to the total that they had. Where that factor is too small for a float, the weights are still kept in order of loss.
 
 A newcomer is on trial until one of its rounds is scored. Its prediction is checked, recorded and tallied, but the members are blended and reweighed as if it weren't there. It then starts with the mean weight of the members beside it, shrunk if it lost more than their weighted mean loss. Newcomers beside no member are averaged, and learn from that round as members do.
 
 The blend aims to do about as well as the best predictor of the moment. If yours err independently and are about as good as each other, a plain average does better, and they needn't be equally good for that. With noise of 2, 3, 3, 4 and 6, over 1000 rounds, the blend's mean squared error is 3.7, the plain average's is 3.0 and the best predictor's is 4.
 
-The panel mostly remembers the last few rounds, so it can't protect you from every wild number. A leader's sudden glitch goes straight into the blend, and one wrong truth can hand the next rounds to a broken predictor that it happens to match. Neither can be told from real news. When the leader abstains, others whose records are alike are weighed mostly by their last round. Leave out predictions and discard truths that you know are impossible.
+The panel mostly remembers the last few rounds, so it can't protect you from every wild number. A leader's sudden glitch goes straight into the blend, and one wrong truth can hand the next rounds to a broken predictor that it happens to match. Neither can be told from real news. When the leader abstains, others whose records are alike are weighed mostly by their last round. And an abstainer's weight stands still, so if it was far behind and the rate has since fallen, a worse predictor can pass it while it's away. Leave out predictions and discard truths that you know are impossible.
 
 ## What's proved
 - The blend lies between the lowest and highest predictions offered. (The mean is held to that range, against rounding. That it's the right mean is only tested.)
@@ -66,7 +66,7 @@ The panel mostly remembers the last few rounds, so it can't protect you from eve
 The proofs cover calls that return. That every weight, share and total stays a finite number is checked on every call, with a panic, and tested on extreme values.
 
 ## What's only tested
-- **How the weights move.** They're compared with a plain model, and tried on simulated data with changing leaders, abstentions, newcomers, wild values, lucky guesses and quiet spells, and with runs of wrong truths while some predictors are stuck. Of two predictors, the one that always missed by over twice as much counts for less, on generated histories. On others, one that missed by ten times as much stays behind after a lucky round, whoever is away, and leads once it has mended. There's no proved bound on regret.
+- **How the weights move.** They're compared with a plain model, and tried on simulated data with changing leaders, abstentions, newcomers, wild values, lucky guesses and quiet spells, and with runs of wrong truths while some predictors are stuck. Of two predictors, the one that always missed by over twice as much counts for less, on generated histories. On others, one that missed by ten times as much isn't put ahead of anyone in its round by luck, gains no more on those who are away than a miss of a third of its usual size would, and leads once it has mended. There's no proved bound on regret.
 - **Scoring a newcomer's trial.** On generated histories, the members go on to exactly the blends that they'd have given without it, and it starts where it should.
 - **The weights in the report,** which are only proved to be from 0 to 1, and the order of its members. The weights are parts of a whole. An abstainer's stays the same, apart from rounding, unless a newcomer joins. Then every abstainer's shrinks by the same factor. With a and b at a half each, scoring a round of a and a newcomer leaves b at a third if the newcomer did as well as a, and near a half if it did far worse.
 - **Saving.** A restored panel equals the original, and rounding never takes a sound copy's total loss too far above its tallies'. A sample copy, with any one or two of its named numbers replaced by extreme ones, is either refused or carries on without a panic.

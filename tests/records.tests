@@ -85,6 +85,12 @@ fn Trio.play(self, edit panel: Panel, away: Away, wild_miss: F64) {
   _ = play(edit panel, offers, 0.0)
 }
 
+// Returns the wild predictor's share of a round with just this rival.
+fn wild_share(panel: Panel, rival: Away) -> F64 {
+  var trial = copy panel
+  offer(edit trial, [(copy rival.name, 0.0), ("wild", 1.0)]).blend
+}
+
 test "no lucky round puts a far worse predictor ahead of another, whoever is away" (
   loss: Loss,
   horizon: Span,
@@ -94,13 +100,21 @@ test "no lucky round puts a far worse predictor ahead of another, whoever is awa
   lucky_miss: Miss,
 ) {
   var panel = Panel.new(loss, horizon)
-  for earlier in List.filled(10, Away.nobody) + history {
-    trio.play(edit panel, earlier, trio.wild_miss())
-  }
+  for _ in 0..10 { trio.play(edit panel, :nobody, trio.wild_miss()) }
+  expect wild_share(panel, :first) < 0.5 and wild_share(panel, :second) < 0.5
+  for earlier in history { trio.play(edit panel, earlier, trio.wild_miss()) }
 
-  trio.play(edit panel, away, F64(lucky_miss))
-  expect offer(edit panel, [("first", 0.0), ("wild", 1.0)]).blend < 0.5
-  expect offer(edit panel, [("second", 0.0), ("wild", 1.0)]).blend < 0.5
+  var lucky = copy panel, unlucky = copy panel
+  trio.play(edit lucky, away, F64(lucky_miss))
+  trio.play(edit unlucky, away, trio.wild_miss() / 3.0)
+  for rival in [Away.first, Away.second] {
+    // A weight stands still while its owner is away, so once the rate has fallen, even a round of
+    // wild misses can overtake it. Luck mustn't do more than such a round does.
+    was_behind = wild_share(panel, rival) < 0.5
+    if was_behind and (rival != away or wild_share(unlucky, rival) < 0.49) {
+      expect wild_share(lucky, rival) < 0.5
+    }
+  }
 }
 
 test "no record is so bad that a predictor can't come back from it" (
