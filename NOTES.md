@@ -1,9 +1,7 @@
 # Notes
 
 ## Open questions
-- **Is a predictor still on trial in its other open rounds, once one is scored?** It's taken not to be. Their recorded blends leave it out, but it's a member when they're scored, so it wins or loses weight in them.
-- **What is a "far worse record"?** It's taken to be a usual miss over three times a rival's, in the last six rounds. So a predictor that mends waits five rounds longer to come back, and so does one that glitched twice in six rounds. That costs the demo's blend 8%.
-- **Are the "others" of a lucky round just those who predicted in it?** It's taken that they are, since an abstainer's weight can't move (rule 3). At a low rate, a predictor that's ten times worse can pass one that's away and far behind, and a lucky round can help it to. Charging a lucky round as a fully usual one would end that help, but raises the error on mostly-zero sales by an eighth, to near the 1.1 that you allow.
+None.
 
 ## Rules that must always hold
 1. The blend is never below the lowest prediction that I offered, or above the highest.
@@ -16,11 +14,17 @@
 8. The report gives each member's loss and the blend's, over exactly the scored rounds that the member predicted in.
 9. Every copy that a panel saved, in this version or an earlier one, can be restored, and one with any of the contradictions that README.md lists is refused.
 10. Trying out a newcomer beside my members changes neither that round's blend nor how the members stand to each other after it.
+11. Within a round, a higher level never has a lower bound.
+12. A round is judged once, against the bounds that it was given when I opened it, whatever has happened since.
+13. Levels change no blend, weight or member's tally, and a newcomer on trial beside my members changes no bound in its round.
 
 ## Other rules
 - Rounds are numbered from 1, and a panel never uses a number twice.
 - One bad prediction refuses its whole round. It isn't taken as an abstention.
 - A newcomer is in the report once one of its rounds is scored, and never leaves. A discarded round doesn't end its trial.
+- Once one of a newcomer's rounds is scored, it's a member in its other open rounds too, and wins or loses weight in them. Their recorded blends and lineups still leave it out.
+- A record is "far worse" (rule 7) if its usual miss over the last six rounds is more than three times a rival's. So a predictor that mends waits five rounds longer to come back, and so does one that glitched twice in six rounds.
+- Rule 7 protects only those who predicted in the lucky round, since an abstainer's weight can't move (rule 3). At a low rate, a predictor that's ten times worse can pass one that's away and far behind, and a lucky round can help it to.
 - If none of a scored round's predictors is a member yet, they start with the weight that the first members started with.
 - Weight is shared back only among those who predicted in a round, so an abstainer neither pays nor collects.
 - A round with one member, or in which all of them lose the same, is tallied but moves no weight among them, and doesn't go in their records. Nor does a round on trial.
@@ -30,3 +34,7 @@
 - Weights learn in the order that rounds are scored, and not the order that they were opened in.
 - Names are compared byte for byte.
 - Under squared loss, a miss below about 1e-162 rounds to a loss of 0.
+- Setting levels without choosing a scale makes the bounds plain, even if they were relative before.
+- A level that all the remembered misses are too few for has no bound, even if its round's lineup has 20 of them.
+- A remembered round with a blend of 0 still takes one of the 100 places when the bounds are relative.
+- A miss that's over about 1e308 times its blend counts as infinite for relative bounds, and so gives a bound of ±1e100.
