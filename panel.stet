@@ -7,13 +7,16 @@ pub module
 
 import json { Json }
 import ./blending { is_usable, max_magnitude }
+import ./bounding { Level }
 import ./doubting { Record }
+import ./planning { Planner }
 import ./scoring { check_total, is_accounted_for, is_charged, is_total, no_rounds }
 import ./tuning
 import ./weighting { Weights }
 
 pub type Horizon = tuning.Horizon
 pub type Loss = scoring.Loss
+pub type Scale = bounding.Scale
 pub type Tally = scoring.Tally
 
 // What `open` gives back: the blend, and the number by which to score its round.
@@ -41,6 +44,8 @@ pub type Refusal =
   | never_opened(Int)
   | already_closed(Int)
   | out_of_rounds  // Only a damaged copy can have counted this far.
+  | bad_level(Int)
+  | repeated_level(Int)
 
 pub Refusal is Shown {
   fn text(self) -> Text {
@@ -51,6 +56,8 @@ pub Refusal is Shown {
       :never_opened(round) => "round {round} was never opened"
       :already_closed(round) => "round {round} was already scored or discarded"
       :out_of_rounds => "every round number has been used"
+      :bad_level(level) => "level {level} isn't from 1 to 99"
+      :repeated_level(level) => "level {level} is given more than once"
     }
   }
 }
@@ -65,6 +72,7 @@ pub type Panel {
   blend_loss: F64,
   tallies: Map<Text, Tally>,
   records: Map<Text, Record>,
+  planner: Planner,
 }
   claim @rounds_opened >= 0
   claim every round, _ in @pending { 1 <= round <= @rounds_opened }
@@ -92,6 +100,7 @@ type Saved {
   blend_loss: F64,
   tallies: Map<Text, Tally>,
   records: Map<Text, Record> = Map(),
+  planner: Planner = Planner.new(),
 }
   claim @rounds_opened >= 0
   claim every round, _ in @pending { 1 <= round <= @rounds_opened }
@@ -124,13 +133,34 @@ pub Panel is StandIn {
       blend_loss: @blend_loss,
       tallies: @tallies,
       records: @records,
+      planner: @planner,
     }
   }
 
   fn from_stand_in(take saved: Saved) -> Panel? {
-    Saved { loss, weights, rounds_opened, pending, rounds_scored, blend_loss, tallies, records } =
-      take saved
-    Panel { loss, weights, rounds_opened, pending, rounds_scored, blend_loss, tallies, records }
+    Saved {
+      loss,
+      weights,
+      rounds_opened,
+      pending,
+      rounds_scored,
+      blend_loss,
+      tallies,
+      records,
+      planner,
+    } = take saved
+
+    Panel {
+      loss,
+      weights,
+      rounds_opened,
+      pending,
+      rounds_scored,
+      blend_loss,
+      tallies,
+      records,
+      planner,
+    }
   }
 }
 
@@ -148,8 +178,27 @@ pub fn Panel.new(loss: Loss = :squared, horizon: Horizon = 100) -> Panel {
     blend_loss: 0.0,
     tallies: Map(),
     records: Map(),
+    planner: Planner.new(),
   }
 }
+
+// Chooses the levels that later rounds get bounds for, in place of any earlier ones. Each is a
+// percent from 1 to 99, and they may be in any order. Rounds that are open keep their bounds.
+pub fn Panel.set_levels(edit self, levels: [Int], scale: Scale = :plain) fails Refusal {
+  var checked = List<Level>()
+  for number in levels {
+    level = Level.of(number) else fail Refusal.bad_level(number)
+    if checked.has(level) { fail Refusal.repeated_level(level) }
+    checked.push(level)
+  }
+
+  @planner.set_levels(checked, scale)
+}
+
+// Returns the levels, lowest first.
+pub fn Panel.levels(self) -> List<Int> { @planner.levels.map(level => Int(level)) }
+
+pub fn Panel.scale(self) -> Scale { @planner.scale }
 
 // Opens a round with a prediction from each predictor that has one, by name. A name that's left out
 // abstains. A new name is on trial until one of its rounds is scored, and meanwhile has no share in

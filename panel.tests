@@ -49,6 +49,8 @@ test "a refusal says what was wrong" {
   expect "{Refusal.never_opened(7)}" == "round 7 was never opened"
   expect "{Refusal.already_closed(7)}" == "round 7 was already scored or discarded"
   expect "{Refusal.out_of_rounds}" == "every round number has been used"
+  expect "{Refusal.bad_level(100)}" == "level 100 isn't from 1 to 99"
+  expect "{Refusal.repeated_level(90)}" == "level 90 is given more than once"
 }
 
 test "scoring charges each predictor and the blend their loss" {
@@ -111,4 +113,27 @@ test "a late truth is scored against what was recorded when its round was opened
   panel.score(1, 12.0)
   expect panel.tally("b") == Tally { rounds: 2, loss: 64.0, blend_loss: 9.0 }
   expect panel.tally("c").rounds == 2
+}
+
+test "levels are read back in order, and replace the earlier ones" {
+  var panel = Panel.new()
+  expect panel.levels() == [] and panel.scale() == :plain
+  panel.set_levels([80, 20, 50], :relative)
+  expect panel.levels() == [20, 50, 80] and panel.scale() == :relative
+  panel.set_levels([99, 1])
+  expect panel.levels() == [1, 99] and panel.scale() == :plain
+  panel.set_levels([])
+  expect panel == Panel.new()
+}
+
+test "a level that's repeated or out of range refuses the whole call" {
+  var panel = Panel.new()
+  panel.set_levels([50], :relative)
+  before = panel
+  expect panel.set_levels([0]) fails :bad_level(0)
+  expect panel.set_levels([100]) fails :bad_level(100)
+  expect panel.set_levels([10, -5]) fails :bad_level(-5)
+  expect panel.set_levels([90, 90]) fails :repeated_level(90)
+  expect panel.set_levels([90, 10, 90]) fails :repeated_level(90)
+  expect panel == before
 }
