@@ -11,6 +11,8 @@ pub fn is_usable(value: F64) -> Bool { -max_magnitude <= value <= max_magnitude 
 
 claim every value: F64 { is_usable(value) == (value.abs() <= 1e100) }
 
+pub type Usable = F64 where is_usable(it)
+
 // Returns the weighted mean of the values, given shares that add up to 1.
 pub fn blend(values: [F64], shares: [Share]) -> F64 {
   require values.size == shares.size, values.size > 0

@@ -10,6 +10,7 @@ import ./blending { is_usable, max_magnitude }
 import ./bounding { Level }
 import ./doubting { Record }
 import ./planning { Planner }
+import ./remembering { Lineup }
 import ./scoring { check_total, is_accounted_for, is_charged, is_total, no_rounds }
 import ./tuning
 import ./weighting { Weights }
@@ -23,12 +24,20 @@ pub type Tally = scoring.Tally
 pub data Forecast { round: Int, blend: F64 }
 
 // A round as it was when it was opened.
-pub type Round { pub readonly predictions: Map<Text, F64>, pub readonly blend: F64 }
+pub type Round {
+  pub readonly predictions: Map<Text, F64>,
+  pub readonly blend: F64,
+
+  // It can't be worked out later, when a trial may have ended. It's none if the round was opened by
+  // a release that kept no lineups, and then the round isn't remembered.
+  lineup: Lineup?,
+}
   claim not @predictions.is_empty()
   claim every _, value in @predictions { is_usable(value) }
   claim is_usable(@blend)
   claim @predictions.any((_, value) => value <= @blend)
   claim @predictions.any((_, value) => value >= @blend)
+  claim if @lineup is some(names) { names.all(name => @predictions.has(name)) }
 
 // How the blend has fared, in all and against each member. The members are in the order that they
 // were first scored.
@@ -84,6 +93,7 @@ pub type Panel {
   claim @rounds_scored <= @tallies.values().sum(tally => tally.rounds)
   claim every name, _ in @tallies { @weights.logs.has(name) }
   claim every name, _ in @weights.logs { @tallies.has(name) }
+  claim @planner.fits(@rounds_scored)
 
 // A panel as it's saved. A copy is refused if it breaks one of these claims, which are Panel's and
 // one more. The last can't be on Panel, since the prover doesn't follow the rounding of such large
@@ -112,6 +122,7 @@ type Saved {
   claim @rounds_scored <= @tallies.values().sum(tally => tally.rounds)
   claim every name, _ in @tallies { @weights.logs.has(name) }
   claim every name, _ in @weights.logs { @tallies.has(name) }
+  claim @planner.fits(@rounds_scored)
   claim is_accounted_for(@blend_loss, @rounds_scored, @tallies.values())
 
 pub Saved is Json
@@ -248,10 +259,12 @@ pub fn Panel.open(edit self, take predictions: Map<Text, F64>) -> Forecast? fail
 
   if predictions.is_empty() { return none }
   if @rounds_opened == Int.max_value() { fail Refusal.out_of_rounds }
-  names = @weights.counted(predictions)
+  var names = @weights.counted(predictions)
   blend = blending.blend(names.map(name => predictions[name]), @weights.shares(names))
+  names.sort()
+  lineup: Lineup = names
   @rounds_opened += 1
-  @pending[@rounds_opened] = Round { predictions, blend }
+  @pending[@rounds_opened] = Round { predictions, blend, lineup }
   Forecast { round: @rounds_opened, blend }
 }
 
@@ -307,6 +320,8 @@ pub fn Panel.score(edit self, round: Int, truth: F64) fails Refusal {
     scoring.stays_within(before.tally(name).blend_loss, before.blend_loss, blend_loss)
     cases closed.predictions.has(name)
   }
+
+  if take closed.lineup is some(lineup) { @planner.remember(lineup, closed.blend, truth) }
 }
 
 // Moves weight among those who count in a round, and then makes members of any who were on trial.
