@@ -1,4 +1,4 @@
-import ./panel { Forecast, Panel }
+import ./panel { Bound, Forecast, Panel }
 
 // Opens a round that has at least one prediction.
 pub fn offer(edit panel: Panel, take predictions: List<(Text, F64)>) -> Forecast {
@@ -15,4 +15,22 @@ pub fn play(edit panel: Panel, take predictions: List<(Text, F64)>, truth: F64) 
 pub fn weight(panel: Panel, name: Str) -> F64 {
   panel.report().members.first_where(member => member.name == name)?.weight
     else panic("no such member")
+}
+
+pub fn pairs(bounds: [Bound]) -> List<(Int, F64)> {
+  bounds.map(bound => (Int(bound.level), bound.value))
+}
+
+// Returns the levels and bounds that a round would get, without opening it.
+pub fn next_bounds(panel: Panel, take predictions: List<(Text, F64)>) -> List<(Int, F64)> {
+  var trial = copy panel
+  pairs(offer(edit trial, predictions).bounds)
+}
+
+// Returns a panel that has missed by 3, -2, 10 and 0, with these levels throughout.
+pub fn after_four_rounds(levels: [Int]) -> Panel {
+  var panel = Panel.new()
+  panel.set_levels(levels)
+  for truth in [103.0, 98.0, 110.0, 100.0] { _ = play(edit panel, [("a", 100.0)], truth) }
+  panel
 }

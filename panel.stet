@@ -7,7 +7,7 @@ pub module
 
 import json { Json }
 import ./blending { is_usable, max_magnitude }
-import ./bounding { Level }
+import ./bounding
 import ./doubting { Record }
 import ./planning { Planner }
 import ./remembering { Lineup }
@@ -15,18 +15,27 @@ import ./scoring { check_total, is_accounted_for, is_charged, is_total, no_round
 import ./tuning
 import ./weighting { Weights }
 
+pub type Bound = bounding.Bound
 pub type Horizon = tuning.Horizon
+pub type Level = bounding.Level
 pub type Loss = scoring.Loss
 pub type Scale = bounding.Scale
 pub type Tally = scoring.Tally
 
-// What `open` gives back: the blend, and the number by which to score its round.
-pub data Forecast { round: Int, blend: F64 }
+// What `open` gives back: the blend, its bounds, and the number by which to score its round. The
+// lowest level is first, and a level that too few rounds are remembered for is left out.
+pub data Forecast { round: Int, blend: F64, bounds: List<Bound> = [] }
+
+// Returns the bound at one level, or none if this round has no bound there.
+pub fn Forecast.bound(self, level: Int) -> F64? {
+  @bounds.first_where(bound => bound.level == level)?.value
+}
 
 // A round as it was when it was opened.
 pub type Round {
   pub readonly predictions: Map<Text, F64>,
   pub readonly blend: F64,
+  pub readonly bounds: List<Bound> = [],
 
   // It can't be worked out later, when a trial may have ended. It's none if the round was opened by
   // a release that kept no lineups, and then the round isn't remembered.
@@ -37,6 +46,10 @@ pub type Round {
   claim is_usable(@blend)
   claim @predictions.any((_, value) => value <= @blend)
   claim @predictions.any((_, value) => value >= @blend)
+  claim every bound in @bounds { is_usable(bound.value) }
+  claim every at in 1..@bounds.size {
+    @bounds[at - 1].level < @bounds[at].level and @bounds[at - 1].value <= @bounds[at].value
+  }
   claim if @lineup is some(names) { names.all(name => @predictions.has(name)) }
 
 // How the blend has fared, in all and against each member. The members are in the order that they
@@ -263,9 +276,10 @@ pub fn Panel.open(edit self, take predictions: Map<Text, F64>) -> Forecast? fail
   blend = blending.blend(names.map(name => predictions[name]), @weights.shares(names))
   names.sort()
   lineup: Lineup = names
+  bounds = @planner.bounds(blend)
   @rounds_opened += 1
-  @pending[@rounds_opened] = Round { predictions, blend, lineup }
-  Forecast { round: @rounds_opened, blend }
+  @pending[@rounds_opened] = Round { predictions, blend, bounds, lineup }
+  Forecast { round: @rounds_opened, blend, bounds }
 }
 
 // Reports the truth for an open round, and closes it. Each predictor that took part is charged for

@@ -2,7 +2,7 @@
 
 import json { Json }
 import ./blending { Usable }
-import ./bounding { Level, Scale }
+import ./bounding { Bound, Level, Scale }
 import ./remembering { Lineup, Memory }
 
 pub type Planner { pub readonly levels: List<Level>, pub readonly scale: Scale, memory: Memory }
@@ -21,6 +21,13 @@ pub fn Planner.set_levels(edit self, levels: [Level], scale: Scale) {
 
 // Whether this could be the planner of a panel that has scored so many rounds.
 pub fn Planner.fits(self, rounds_scored: Int) -> Bool { @memory.rounds.size <= rounds_scored }
+
+// Returns the bounds for a new round, lowest level first.
+pub fn Planner.bounds(self, blend: Usable) -> List<Bound> {
+  if @levels.is_empty() { return [] }
+  all = @memory.rounds.map(past => bounding.outcome(blend, past.blend, past.truth))
+  bounding.bounds(@levels, all)
+}
 
 pub fn Planner.remember(edit self, take lineup: Lineup, blend: Usable, truth: Usable) {
   @memory.remember(lineup, blend, truth)

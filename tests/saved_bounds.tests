@@ -1,6 +1,6 @@
 // Whether a saved copy keeps all that goes into bounds, and is refused if that's damaged.
 import json
-import ../helpers { offer, play }
+import ../helpers { after_four_rounds, next_bounds, offer, play }
 import ../panel { Panel }
 
 test "a copy keeps its levels, and is refused if they're bad" {
@@ -37,4 +37,42 @@ test "a copy that remembers more rounds than it scored, or than 100, is refused"
   for _ in 0..each(1, 150) { _ = play(edit panel, [("a", 1.0)], 7.0) }
   damaged = json.encode(panel).replace(`"rounds":[`, `"rounds":[{"blend":1,"truth":7,"lineup":0},`)
   expect json.decode<Panel>(damaged) fails json.Error { .. }
+}
+
+test "a copy is refused if a round's bounds are out of order or out of range" {
+  (sound, damaged) = each(
+    (`"value":203`, `"value":197`),
+    (`"value":203`, `"value":211`),
+    (`"value":203`, `"value":"NaN"`),
+    (`"value":210`, `"value":1e101`),
+    (`"level":50`, `"level":20`),
+    (`"level":50`, `"level":81`),
+    (`"level":80`, `"level":100`),
+  )
+
+  var panel = after_four_rounds([20, 50, 80])
+  _ = offer(edit panel, [("a", 200.0)])
+  saved = json.encode(panel)
+  expect saved.contains(sound) and json.decode<Panel>(saved) == panel
+  expect json.decode<Panel>(saved.replace(sound, damaged)) fails json.Error { .. }
+}
+
+// The last release without bounds wrote this, after the four rounds and opening a fifth of a
+// at 100.
+const without_bounds =
+  `{"loss":"squared","weights":{"tuner":{"horizon":100,"total_gap":0,"last_gap":0,"peak":0,`
+    + `"settled_gap":0,"quiet_rounds_left":0},"logs":{"a":0}},"rounds_opened":5,`
+    + `"pending":[[5,{"predictions":{"a":100},"blend":100}]],"rounds_scored":4,"blend_loss":113,`
+    + `"tallies":{"a":{"rounds":4,"loss":113,"blend_loss":113}},"records":{}}`
+
+test "an older copy has no levels or memory, and its open round is scored but not remembered" {
+  var panel = json.decode<Panel>(without_bounds)
+  expect panel.levels() == [] and panel.scale() == :plain
+  panel.set_levels([50])
+  if each(false, true) { panel = json.decode<Panel>(json.encode(panel)) }
+  panel.score(5, 150.0)
+  expect panel.tally("a").rounds == 5 and panel.tally("a").loss == 2613.0
+  expect offer(edit panel, [("a", 100.0)]).bounds == []
+  panel.score(6, 104.0)
+  expect next_bounds(panel, [("a", 100.0)]) == [(50, 104.0)]
 }
