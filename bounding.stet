@@ -2,6 +2,9 @@
 
 import ./blending { Usable, max_magnitude }
 
+// A lineup's own misses are used once this many are remembered.
+const enough_for_lineup = 20
+
 // How often the truth should stay at or under a bound, as a percent.
 pub type Level = Int where 1 <= it <= 99
 
@@ -18,10 +21,21 @@ pub fn outcome(blend: Usable, past_blend: Usable, past_truth: Usable) -> Usable 
   (blend + (past_truth - past_blend)).clamp(-max_magnitude, max_magnitude)
 }
 
-// Returns a bound for each level that there are enough outcomes for.
-pub fn bounds(levels: [Level], take all: List<Usable>) -> List<Bound> {
+// Returns a bound for each level that there are enough outcomes for. `own` has those of `all`
+// that had the new round's lineup.
+pub fn bounds(levels: [Level], take all: List<Usable>, take own: List<Usable>) -> List<Bound> {
   all.sort()
-  levels.filter_map(level => Bound { level, value: try pick(level, all) })
+  own.sort()
+  levels.filter_map(level => Bound { level, value: try choose(level, all, own) })
+}
+
+fn choose(level: Level, all: [Usable], own: [Usable]) -> Usable? {
+  if own.size < enough_for_lineup { return pick(level, all) }
+  if pick(level, own) is some(value) { return value }
+
+  // Without these limits, it could cross the bound of a level that the lineup has enough for.
+  value = try pick(level, all)
+  if level < 50 { min(value, own[0]) } else { max(value, own[own.size - 1]) }
 }
 
 // The new truth is as likely to fall in any of the n + 1 gaps around n sorted outcomes. Rounding

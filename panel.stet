@@ -276,7 +276,7 @@ pub fn Panel.open(edit self, take predictions: Map<Text, F64>) -> Forecast? fail
   blend = blending.blend(names.map(name => predictions[name]), @weights.shares(names))
   names.sort()
   lineup: Lineup = names
-  bounds = @planner.bounds(blend)
+  bounds = @planner.bounds(lineup, blend)
   @rounds_opened += 1
   @pending[@rounds_opened] = Round { predictions, blend, bounds, lineup }
   Forecast { round: @rounds_opened, blend, bounds }

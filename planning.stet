@@ -23,10 +23,17 @@ pub fn Planner.set_levels(edit self, levels: [Level], scale: Scale) {
 pub fn Planner.fits(self, rounds_scored: Int) -> Bool { @memory.rounds.size <= rounds_scored }
 
 // Returns the bounds for a new round, lowest level first.
-pub fn Planner.bounds(self, blend: Usable) -> List<Bound> {
+pub fn Planner.bounds(self, lineup: Lineup, blend: Usable) -> List<Bound> {
   if @levels.is_empty() { return [] }
-  all = @memory.rounds.map(past => bounding.outcome(blend, past.blend, past.truth))
-  bounding.bounds(@levels, all)
+  position = @memory.lineups.find(lineup)
+  var all = List<Usable>(), own = List<Usable>()
+  for past in @memory.rounds {
+    outcome = bounding.outcome(blend, past.blend, past.truth)
+    all.push(outcome)
+    if past.lineup == position { own.push(outcome) }
+  }
+
+  bounding.bounds(@levels, all, own)
 }
 
 pub fn Planner.remember(edit self, take lineup: Lineup, blend: Usable, truth: Usable) {

@@ -17,6 +17,9 @@ pub data Past { blend: Usable, truth: Usable, lineup: Size }
 pub type Memory { pub readonly rounds: List<Past>, pub readonly lineups: List<Lineup> }
   claim @rounds.size <= memory_size
   claim every past in @rounds { past.lineup < @lineups.size }
+  claim every at in 0..@lineups.size { @rounds.any(past => past.lineup == at) }
+
+  // allow(slow-guard): the claims above leave at most 100 lineups
   claim every at, lineup in @lineups {
     every earlier in 0..at { @lineups[earlier] != lineup }
   }

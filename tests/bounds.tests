@@ -1,6 +1,7 @@
 // Whether each round gets the bounds that it should, on examples that were worked by hand.
+import random
 import ../helpers { after_four_rounds, next_bounds, offer, pairs, play }
-import ../panel { Panel }
+import ../panel { Forecast, Panel }
 
 test "a level gets a bound once there are enough misses for it" {
   var panel = Panel.new()
@@ -57,4 +58,83 @@ test "a bound is held within the usable range" {
   panel.set_levels([50])
   _ = play(edit panel, [("a", -edge)], edge)
   expect next_bounds(panel, [("a", edge)]) == [(50, edge)]
+}
+
+fn at_100(names: [Text]) -> List<(Text, F64)> { names.map(name => (copy name, 100.0)) }
+
+test "a lineup goes by its own misses once 20 are remembered" {
+  var panel = Panel.new()
+  panel.set_levels([4, 50, 96])
+  for _ in 0..80 { _ = play(edit panel, at_100(["a", "b"]), 101.0) }
+  for round in 1..20 {
+    _ = play(edit panel, at_100(["b"]), if round == 1 { 500.0 } else { 130.0 })
+  }
+
+  twentieth = offer(edit panel, at_100(["b"]))
+  expect pairs(twentieth.bounds) == [(4, 101.0), (50, 101.0), (96, 130.0)]
+  panel.score(twentieth.round, 130.0)
+
+  expect next_bounds(panel, each(at_100(["b"]), [("new", 1e6), ("b", 100.0)]))
+    == [(4, 101.0), (50, 130.0), (96, 500.0)]
+
+  expect next_bounds(panel, at_100(each(["b", "a"], ["a", "b"])))
+    == [(4, 101.0), (50, 101.0), (96, 101.0)]
+}
+
+test "a level that a lineup has too few misses for goes by all of them, but not inside its own" {
+  var panel = Panel.new()
+  panel.set_levels([1, 4, 5, 96, 99])
+  _ = play(edit panel, at_100(["b"]), 0.0)
+  for _ in 1..20 { _ = play(edit panel, at_100(["b"]), 70.0) }
+  expect next_bounds(panel, at_100(["b"])) == [(5, 0.0)]
+  for _ in 0..80 { _ = play(edit panel, at_100(["a"]), 101.0) }
+  expect next_bounds(panel, at_100(["b"]))
+    == [(1, 0.0), (4, 0.0), (5, 0.0), (96, 101.0), (99, 101.0)]
+}
+
+test "a round's lineup is the one that it opened with, though a trial ends before it's scored" {
+  var panel = Panel.new()
+  panel.set_levels([50])
+  for _ in 0..50 { _ = play(edit panel, at_100(["a", "b"]), 101.0) }
+  for _ in 0..21 { _ = offer(edit panel, at_100(["b", "new"])) }
+  for round in panel.open_rounds() { panel.score(round, 130.0) }
+  expect next_bounds(panel, at_100(["b"])) == [(50, 130.0)]
+  expect next_bounds(panel, at_100(["b", "new"])) == [(50, 101.0)]
+}
+
+// Returns how often the bound at level 90 held in the rounds of one kind, and in the others, over
+// rounds 101 to 1000 of 50 runs. Each round is drawn from its number, and has offers and a truth.
+fn shares_held(
+  draw: fn(Int, edit random.Rng) -> (List<(Text, F64)>, F64),
+  is_of_kind: fn(Forecast) -> Bool,
+) -> List<F64> {
+  var rounds = [0.0, 0.0], held = [0.0, 0.0]
+  for seed in 0..50 {
+    var panel = Panel.new(), rng = random.new(u64(seed))
+    panel.set_levels([90])
+    for round in 1..=1000 {
+      (offers, truth) = draw(round, edit rng)
+      forecast = offer(edit panel, offers)
+      panel.score(round, truth)
+      if round <= 100 { continue }
+      kind = if is_of_kind(forecast) { 0 } else { 1 }
+      rounds[kind] += 1.0
+      if truth <= (forecast.bound(90) else panic("there's no bound")) { held[kind] += 1.0 }
+    }
+  }
+
+  [held[0] / rounds[0], held[1] / rounds[1]]
+}
+
+fn is_weekend(round: Int) -> Bool { (round - 1) % 7 >= 5 }
+
+fn best_away_at_weekends(round: Int, edit rng: random.Rng) -> (List<(Text, F64)>, F64) {
+  noises: List<F64> = if is_weekend(round) { [5.0, 10.0] } else { [1.0, 5.0, 10.0] }
+  (noises.map(noise => ("noise {noise}", 100.0 + noise * rng.normal())), 100.0)
+}
+
+test "a bound holds as often as it should, whether or not the best predictor is away" {
+  for share in shares_held(best_away_at_weekends, forecast => is_weekend(forecast.round)) {
+    expect 0.88 <= share <= 0.94
+  }
 }

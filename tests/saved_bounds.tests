@@ -19,6 +19,7 @@ test "a copy with an impossible memory or lineup is refused" {
     (`"lineup":0`, `"lineup":-1`),
     (`"lineups":[["a"]]`, `"lineups":[[]]`),
     (`"lineups":[["a"]]`, `"lineups":[["a"],["a"]]`),
+    (`"lineups":[["a"]]`, `"lineups":[["a"],["b"]]`),
     (`"lineup":["b","c"]`, `"lineup":["c","b"]`),
     (`"lineup":["b","c"]`, `"lineup":["b","d"]`),
     (`"memory":`, `"missing":`),
