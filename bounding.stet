@@ -15,10 +15,17 @@ pub type Scale = plain | relative
 // The truth should be at or under the value in `level` percent of rounds.
 pub data Bound { level: Level, value: F64 }
 
-// Returns what the truth would be if a new blend missed as a past one did. A larger miss never
-// gives a lower outcome, so the kth outcome is that of the kth miss.
-pub fn outcome(blend: Usable, past_blend: Usable, past_truth: Usable) -> Usable {
-  (blend + (past_truth - past_blend)).clamp(-max_magnitude, max_magnitude)
+// Returns what the truth would be if a new blend missed as a past one did, or none if the two can't
+// be compared. A larger miss never gives a lower outcome, so the kth outcome is the kth miss's.
+pub fn outcome(scale: Scale, blend: Usable, past_blend: Usable, past_truth: Usable) -> Usable? {
+  miss = past_truth - past_blend
+  scaled = match scale {
+    :plain => miss
+    :relative if blend == 0.0 or past_blend == 0.0 => return none
+    :relative => miss / past_blend.abs() * blend.abs()
+  }
+
+  (blend + scaled).clamp(-max_magnitude, max_magnitude)
 }
 
 // Returns a bound for each level that there are enough outcomes for. `own` has those of `all`

@@ -28,7 +28,7 @@ pub fn Planner.bounds(self, lineup: Lineup, blend: Usable) -> List<Bound> {
   position = @memory.lineups.find(lineup)
   var all = List<Usable>(), own = List<Usable>()
   for past in @memory.rounds {
-    outcome = bounding.outcome(blend, past.blend, past.truth)
+    outcome = bounding.outcome(@scale, blend, past.blend, past.truth) else continue
     all.push(outcome)
     if past.lineup == position { own.push(outcome) }
   }

@@ -1,7 +1,7 @@
 // Whether each round gets the bounds that it should, on examples that were worked by hand.
 import random
 import ../helpers { after_four_rounds, next_bounds, offer, pairs, play }
-import ../panel { Forecast, Panel }
+import ../panel { Forecast, Panel, Scale }
 
 test "a level gets a bound once there are enough misses for it" {
   var panel = Panel.new()
@@ -102,16 +102,38 @@ test "a round's lineup is the one that it opened with, though a trial ends befor
   expect next_bounds(panel, at_100(["b", "new"])) == [(50, 101.0)]
 }
 
+test "relative bounds grow with the size of the blend, and a blend of 0 has none" {
+  var panel = after_four_rounds([])
+  panel.set_levels([20, 50, 80], :relative)
+  (blend, values) = each((200.0, [196.0, 206.0, 220.0]), (-200.0, [-204.0, -194.0, -180.0]))
+  bounds = next_bounds(panel, [("a", blend)])
+  expect bounds.map(((level, _)) => level) == [20, 50, 80]
+  for at, (_, value) in bounds { expect value.is_near(values[at], 1e-12) }
+  expect offer(edit panel, [("a", 0.0)]) == Forecast { round: 5, blend: 0.0, bounds: [] }
+}
+
+test "relative bounds don't count a round with a blend of 0, toward a lineup's 20 or a rank" {
+  var panel = Panel.new()
+  for _ in 0..30 { _ = play(edit panel, at_100(["a"]), 150.0) }
+  for _ in 0..19 { _ = play(edit panel, [("b", -100.0)], 0.0) }
+  _ = play(edit panel, [("b", each(0.0, -0.0))], 7.0)
+  panel.set_levels([50, 98, 99], :relative)
+  expect next_bounds(panel, at_100(["b"])) == [(50, 150.0), (98, 200.0)]
+  panel.set_levels([50, 98, 99], :plain)
+  expect next_bounds(panel, at_100(["b"])) == [(50, 200.0), (98, 200.0)]
+}
+
 // Returns how often the bound at level 90 held in the rounds of one kind, and in the others, over
 // rounds 101 to 1000 of 50 runs. Each round is drawn from its number, and has offers and a truth.
 fn shares_held(
+  scale: Scale,
   draw: fn(Int, edit random.Rng) -> (List<(Text, F64)>, F64),
   is_of_kind: fn(Forecast) -> Bool,
 ) -> List<F64> {
   var rounds = [0.0, 0.0], held = [0.0, 0.0]
   for seed in 0..50 {
     var panel = Panel.new(), rng = random.new(u64(seed))
-    panel.set_levels([90])
+    panel.set_levels([90], scale)
     for round in 1..=1000 {
       (offers, truth) = draw(round, edit rng)
       forecast = offer(edit panel, offers)
@@ -134,7 +156,18 @@ fn best_away_at_weekends(round: Int, edit rng: random.Rng) -> (List<(Text, F64)>
 }
 
 test "a bound holds as often as it should, whether or not the best predictor is away" {
-  for share in shares_held(best_away_at_weekends, forecast => is_weekend(forecast.round)) {
+  for share in shares_held(:plain, best_away_at_weekends, forecast => is_weekend(forecast.round)) {
     expect 0.88 <= share <= 0.94
+  }
+}
+
+fn jobs_of_all_sizes(_round: Int, edit rng: random.Rng) -> (List<(Text, F64)>, F64) {
+  truth = (4.0 + 1.5 * rng.normal()).exp()
+  ([0.15, 0.3, 0.5].map(noise => ("noise {noise}", truth * (noise * rng.normal()).exp())), truth)
+}
+
+test "a relative bound holds as often as it should, for large jobs and for the others" {
+  for share in shares_held(:relative, jobs_of_all_sizes, forecast => forecast.blend > 375.0) {
+    expect 0.88 <= share <= 0.95
   }
 }

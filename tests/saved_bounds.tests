@@ -77,3 +77,16 @@ test "an older copy has no levels or memory, and its open round is scored but no
   panel.score(6, 104.0)
   expect next_bounds(panel, [("a", 100.0)]) == [(50, 104.0)]
 }
+
+test "a miss that's too many times its blend for a float is saved, and gives the furthest bound" {
+  edge = each(1e100, -1e100)
+  var panel = Panel.new()
+  panel.set_levels([50], :relative)
+  expect panel.set_levels(each([0], [100], [90, 90])) fails _
+  _ = play(edit panel, [("a", 1e-300)], edge)
+  panel = json.decode<Panel>(json.encode(panel))
+  expect next_bounds(panel, [("a", 5.0)]) == [(50, edge)]
+  expect next_bounds(panel, [("a", 0.0)]) == []
+  panel.set_levels([])
+  expect next_bounds(panel, [("a", 5.0)]) == []
+}
