@@ -34,3 +34,10 @@ pub fn after_four_rounds(levels: [Int]) -> Panel {
   for truth in [103.0, 98.0, 110.0, 100.0] { _ = play(edit panel, [("a", 100.0)], truth) }
   panel
 }
+
+// Returns each level in the report, with its rounds, how many held, its shortfall and its spare.
+pub fn level_rows(panel: Panel) -> List<(Int, Int, Int, F64, F64)> {
+  panel.report().levels.map(row => {
+    (Int(row.level), row.tally.rounds, row.tally.held, row.tally.shortfall, row.tally.spare)
+  })
+}

@@ -18,6 +18,7 @@ import ./weighting { Weights }
 pub type Bound = bounding.Bound
 pub type Horizon = tuning.Horizon
 pub type Level = bounding.Level
+pub type LevelTally = scoring.LevelTally
 pub type Loss = scoring.Loss
 pub type Scale = bounding.Scale
 pub type Tally = scoring.Tally
@@ -53,11 +54,18 @@ pub type Round {
   claim if @lineup is some(names) { names.all(name => @predictions.has(name)) }
 
 // How the blend has fared, in all and against each member. The members are in the order that they
-// were first scored.
-pub data Report { rounds_scored: Int, blend_loss: F64, members: List<Member> }
+// were first scored. The levels are those that have had a bound scored, lowest first.
+pub data Report {
+  rounds_scored: Int,
+  blend_loss: F64,
+  members: List<Member>,
+  levels: List<ScoredLevel> = [],
+}
 
 // The weight is the share that the member would have of a round in which everyone predicted.
 pub data Member { name: Text, weight: F64, tally: Tally }
+
+pub data ScoredLevel { level: Level, tally: LevelTally }
 
 // Why a call was refused. A call that's refused changes nothing.
 pub type Refusal =
@@ -283,7 +291,7 @@ pub fn Panel.open(edit self, take predictions: Map<Text, F64>) -> Forecast? fail
 }
 
 // Reports the truth for an open round, and closes it. Each predictor that took part is charged for
-// what it predicted then.
+// what it predicted then, and each bound that the round was given is judged.
 pub fn Panel.score(edit self, round: Int, truth: F64) fails Refusal {
   spec before = old self
 
@@ -335,6 +343,7 @@ pub fn Panel.score(edit self, round: Int, truth: F64) fails Refusal {
     cases closed.predictions.has(name)
   }
 
+  @planner.judge(closed.bounds, truth)
   if take closed.lineup is some(lineup) { @planner.remember(lineup, closed.blend, truth) }
 }
 
@@ -486,7 +495,10 @@ pub fn Panel.report(self) -> Report {
     Member { name: names[at], weight: shares[at], tally: @tallies.value_at(at) }
   })
 
-  Report { rounds_scored: @rounds_scored, blend_loss: @blend_loss, members }
+  levels = @planner.tallies.keys()
+    .sorted()
+    .map(level => ScoredLevel { level, tally: @planner.tallies[level] })
+  Report { rounds_scored: @rounds_scored, blend_loss: @blend_loss, members, levels }
 }
 
 // These let proved.stet speak of the private fields.

@@ -4,13 +4,22 @@ import json { Json }
 import ./blending { Usable }
 import ./bounding { Bound, Level, Scale }
 import ./remembering { Lineup, Memory }
+import ./scoring { LevelTally, check_total, no_bounds }
 
-pub type Planner { pub readonly levels: List<Level>, pub readonly scale: Scale, memory: Memory }
+// A level keeps its tally after it's dropped.
+pub type Planner {
+  pub readonly levels: List<Level>,
+  pub readonly scale: Scale,
+  memory: Memory,
+  pub readonly tallies: Map<Level, LevelTally>,
+}
   claim every at in 1..@levels.size { @levels[at - 1] < @levels[at] }
 
 pub Planner is Json
 
-pub fn Planner.new() -> Planner { Planner { levels: [], scale: :plain, memory: Memory.new() } }
+pub fn Planner.new() -> Planner {
+  Planner { levels: [], scale: :plain, memory: Memory.new(), tallies: Map() }
+}
 
 pub fn Planner.set_levels(edit self, levels: [Level], scale: Scale) {
   proved require levels.all_distinct(level => level)
@@ -20,7 +29,9 @@ pub fn Planner.set_levels(edit self, levels: [Level], scale: Scale) {
 }
 
 // Whether this could be the planner of a panel that has scored so many rounds.
-pub fn Planner.fits(self, rounds_scored: Int) -> Bool { @memory.rounds.size <= rounds_scored }
+pub fn Planner.fits(self, rounds_scored: Int) -> Bool {
+  @memory.rounds.size <= rounds_scored and @tallies.all((_, tally) => tally.fits(rounds_scored))
+}
 
 // Returns the bounds for a new round, lowest level first.
 pub fn Planner.bounds(self, lineup: Lineup, blend: Usable) -> List<Bound> {
@@ -34,6 +45,16 @@ pub fn Planner.bounds(self, lineup: Lineup, blend: Usable) -> List<Bound> {
   }
 
   bounding.bounds(@levels, all, own)
+}
+
+// Adds a round to the tally of each level that it was given a bound for.
+pub fn Planner.judge(edit self, given: [Bound], truth: Usable) {
+  for bound in given {
+    edit tally = @tallies.get_or_insert(bound.level, no_bounds)
+    tally = tally.with_round(bound.value, truth)
+    check_total(tally.shortfall)
+    check_total(tally.spare)
+  }
 }
 
 pub fn Planner.remember(edit self, take lineup: Lineup, blend: Usable, truth: Usable) {

@@ -77,3 +77,22 @@ pub fn Tally.regret(self) -> F64 {
 
   @blend_loss - @loss
 }
+
+// How a level's bounds have fared. A bound held if the truth was at or under it. The shortfall adds
+// up how far truths were above their bounds, and the spare how far they were below.
+pub data LevelTally { rounds: Int, held: Int, shortfall: F64, spare: F64 }
+
+pub const no_bounds = LevelTally { rounds: 0, held: 0, shortfall: 0.0, spare: 0.0 }
+
+// Whether this could be a level's tally in a panel that has scored so many rounds.
+internal fn LevelTally.fits(self, rounds: Int) -> Bool {
+  1 <= @rounds <= rounds and 0 <= @held <= @rounds and is_total(@shortfall) and is_total(@spare)
+}
+
+internal fn LevelTally.with_round(self, bound: F64, truth: F64) -> LevelTally {
+  if truth <= bound {
+    LevelTally { ..self, rounds: @rounds + 1, held: @held + 1, spare: @spare + (bound - truth) }
+  } else {
+    LevelTally { ..self, rounds: @rounds + 1, shortfall: @shortfall + (truth - bound) }
+  }
+}

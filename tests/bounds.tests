@@ -1,6 +1,6 @@
 // Whether each round gets the bounds that it should, on examples that were worked by hand.
 import random
-import ../helpers { after_four_rounds, next_bounds, offer, pairs, play }
+import ../helpers { after_four_rounds, level_rows, next_bounds, offer, pairs, play }
 import ../panel { Forecast, Panel, Scale }
 
 test "a level gets a bound once there are enough misses for it" {
@@ -18,6 +18,24 @@ test "a level gets a bound once there are enough misses for it" {
   fifth = offer(edit panel, [("a", 200.0)])
   expect pairs(fifth.bounds) == [(20, 198.0), (50, 203.0), (80, 210.0)]
   expect panel.recorded(5)?.bounds == fifth.bounds
+}
+
+test "the report has each level's rounds, how many held, its shortfall and its spare" {
+  var panel = after_four_rounds([80, 20, 50])
+  _ = play(edit panel, [("a", 200.0)], 203.0)
+  panel.discard(offer(edit panel, [("a", 200.0)]).round)
+  expect panel.score(5, 0.0) fails :already_closed(5)
+  expect level_rows(panel) == [(20, 1, 0, 5.0, 0.0), (50, 4, 3, 7.0, 8.0), (80, 1, 1, 0.0, 7.0)]
+}
+
+test "plain and relative bounds count together" {
+  var panel = after_four_rounds([])
+  for scale in Scale.all {
+    panel.set_levels([80], scale)
+    _ = play(edit panel, [("a", 200.0)], 200.0)
+  }
+
+  expect level_rows(panel) == [(80, 2, 2, 0.0, 30.0)]
 }
 
 test "misses are remembered with or without levels, and no levels give no bounds" {

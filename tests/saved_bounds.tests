@@ -1,6 +1,6 @@
 // Whether a saved copy keeps all that goes into bounds, and is refused if that's damaged.
 import json
-import ../helpers { after_four_rounds, next_bounds, offer, play }
+import ../helpers { after_four_rounds, level_rows, next_bounds, offer, pairs, play }
 import ../panel { Panel }
 
 test "a copy keeps its levels, and is refused if they're bad" {
@@ -89,4 +89,41 @@ test "a miss that's too many times its blend for a float is saved, and gives the
   expect next_bounds(panel, [("a", 0.0)]) == []
   panel.set_levels([])
   expect next_bounds(panel, [("a", 5.0)]) == []
+}
+
+test "a round is judged by the bounds that it was given, after new levels and a restore" {
+  var panel = after_four_rounds([80, 20, 50])
+  for _ in 5..=6 { _ = offer(edit panel, [("a", 200.0)]) }
+  panel.set_levels([60])
+  panel = json.decode<Panel>(json.encode(panel))
+  for round in 5..=6 {
+    expect pairs((panel.recorded(round) else never).bounds)
+      == [(20, 198.0), (50, 203.0), (80, 210.0)]
+  }
+
+  panel.score(6, 500.0)
+  panel.score(5, 205.0)
+  expect level_rows(panel)
+    == [(20, 2, 0, 309.0, 0.0), (50, 5, 2, 306.0, 8.0), (80, 2, 1, 290.0, 5.0)]
+
+  expect next_bounds(panel, [("a", 200.0)]) == [(60, 210.0)]
+}
+
+test "a copy is refused if a level's tally is impossible" {
+  (sound, damaged) = each(
+    (`"held":3`, `"held":5`),
+    (`"held":3`, `"held":-1`),
+    (`"rounds":4,"held"`, `"rounds":6,"held"`),
+    (`"rounds":1,"held":0`, `"rounds":0,"held":0`),
+    (`"shortfall":7`, `"shortfall":-7`),
+    (`"spare":8`, `"spare":"Infinity"`),
+    (`[80,{`, `[100,{`),
+    (`[80,{`, `[50,{`),
+  )
+
+  var panel = after_four_rounds([80, 20, 50])
+  _ = play(edit panel, [("a", 200.0)], 203.0)
+  saved = json.encode(panel)
+  expect saved.contains(sound) and json.decode<Panel>(saved) == panel
+  expect json.decode<Panel>(saved.replace(sound, damaged)) fails json.Error { .. }
 }
