@@ -1,6 +1,6 @@
 import json
-import ../helpers { offer, play }
-import ../panel { Loss, Panel, Tally }
+import ../helpers { after_four_rounds, offer, play }
+import ../panel { Loss, Panel, Scale, Tally }
 
 // Round 1 is still open, and rounds 2 to 21 are scored.
 fn busy_panel() -> Panel {
@@ -192,6 +192,18 @@ test "a copy with records is refused or works, with any one number damaged or it
   for text in [copy damaged, "{before}\"losses\":[{losses}]{after else never}"] {
     if json.try_decode<Panel>(text) is some(panel) { expect_to_work(panel) }
   }
+}
+
+test "a copy with bounds is refused or works, with any one number damaged" {
+  var panel = after_four_rounds([20, 50, 80])
+  panel.set_levels([20, 50, 80], each(Scale.all))
+  _ = offer(edit panel, [("a", 200.0)])
+  saved = json.encode(panel)
+  count = 37
+  expect with_numbers(saved, [(count - 1, "7")]) != saved
+  expect with_numbers(saved, [(count, "7")]) == saved
+  damaged = with_numbers(saved, [(each(0..count), each(extremes))])
+  if json.try_decode<Panel>(damaged) is some(restored) { expect_to_work(restored) }
 }
 
 test "a panel that has used every round number refuses to open another" {
