@@ -17,6 +17,8 @@ pub data Past { blend: Usable, truth: Usable, lineup: Size }
 pub type Memory { pub readonly rounds: List<Past>, pub readonly lineups: List<Lineup> }
   claim @rounds.size <= memory_size
   claim every past in @rounds { past.lineup < @lineups.size }
+
+  // allow(slow-guard): there are at most 100 rounds, and it stops at a lineup that none of them had
   claim every at in 0..@lineups.size { @rounds.any(past => past.lineup == at) }
 
   // allow(slow-guard): the claims above leave at most 100 lineups

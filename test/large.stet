@@ -13,9 +13,10 @@ fn offers(members: Int, edit rng: random.Rng) -> Map<Text, F64> {
 }
 
 // Opens `backlog` rounds at a time, and then scores them. The truth is always 0.
-fn run(members: Int, batches: Int, backlog: Int) {
+fn run(members: Int, batches: Int, backlog: Int, levels: [Int] = []) {
   started = Clock.monotonic()
   var forecasters = Panel.new(), rng = random.new(1)
+  forecasters.set_levels(levels)
   for batch in 0..batches {
     for _ in 0..backlog { _ = forecasters.open(offers(members, edit rng)) }
     if batch == batches - 1 { forecasters = json.decode<Panel>(json.encode(forecasters)) }
@@ -26,12 +27,19 @@ fn run(members: Int, batches: Int, backlog: Int) {
   if report.rounds_scored != batches * backlog { panic("a round was lost") }
   if report.members.size != members { panic("a member was lost") }
   if not report.members.sum(member => member.weight).is_near(1.0, 1e-9) { panic("weight was lost") }
+  if report.levels.size != levels.size { panic("a level had no bound scored") }
   took = Clock.monotonic() - started
-  Console.print("{members} members, {report.rounds_scored} rounds, {backlog} open at once: {took}")
+  sizes = "{members} members, {levels.size} levels, {report.rounds_scored} rounds"
+  Console.print("{sizes}, {backlog} open at once: {took}")
 }
 
 fn main() {
   run(members: 10, batches: 1_000_000, backlog: 1)
   run(members: 200_000, batches: 5, backlog: 1)
   run(members: 5, batches: 1, backlog: 200_000)
+
+  every_level = List.filled_by(99, at => at + 1)
+  run(members: 10, batches: 200_000, backlog: 1, levels: [10, 50, 90])
+  run(members: 20_000, batches: 110, backlog: 1, levels: every_level)
+  run(members: 5, batches: 2, backlog: 20_000, levels: every_level)
 }
