@@ -1,6 +1,6 @@
 // Turns past misses into bounds: numbers that the truth should stay at or under.
 
-import ./blending { Usable, max_magnitude }
+import ./blending { Usable, is_usable, max_magnitude }
 
 // A lineup's own misses are used once this many are remembered.
 const enough_for_lineup = 20
@@ -31,9 +31,57 @@ pub fn outcome(scale: Scale, blend: Usable, past_blend: Usable, past_truth: Usab
 // Returns a bound for each level that there are enough outcomes for. `own` has those of `all`
 // that had the new round's lineup.
 pub fn bounds(levels: [Level], take all: List<Usable>, take own: List<Usable>) -> List<Bound> {
+  proved require every at in 1..levels.size { levels[at - 1] < levels[at] }
+
+  claim every bound in result { levels.has(bound.level) and is_usable(bound.value) }
+  claim are_in_order(result)
+
+  prove levels.strictly_sorted((a, b) => a < b)
   all.sort()
   own.sort()
-  levels.filter_map(level => Bound { level, value: try choose(level, all, own) })
+  var chosen = List<Bound>()
+  for at, level in levels {
+    invariant every bound in chosen {
+      levels[..at].has(bound.level)
+        and identical(choose(bound.level, all, own), some(bound.value))
+        and is_usable(bound.value)
+    }
+
+    invariant are_in_order(chosen)
+
+    value = choose(level, all, own) else continue
+    prove every bound in chosen { bound.level < level and bound.value <= value } by {
+      choices_rise(bound.level, level, all, own)
+    }
+
+    chosen.push(Bound { level, value })
+  }
+
+  chosen
+}
+
+// Whether the levels rise, and a higher one never has a lower bound.
+pub spec fn are_in_order(given: [Bound]) -> Bool {
+  every at, higher in given {
+    every earlier in 0..at {
+      given[earlier].level < higher.level and given[earlier].value <= higher.value
+    }
+  }
+}
+
+proof fn choices_rise(low: Level, high: Level, all: [Usable], own: [Usable]) {
+  require low <= high, all.is_sorted(), own.is_sorted()
+
+  claim if choose(low, all, own) is some(lower) and choose(high, all, own) is some(higher) {
+    lower <= higher
+  }
+
+  prove rank(low, all.size) <= rank(high, all.size)
+  prove rank(low, own.size) <= rank(high, own.size)
+  prove if low < 50 { rank(low, own.size) <= own.size }
+  prove if high >= 50 { rank(high, own.size) >= 1 }
+  prove if low >= 50 { rank(low, own.size) >= 1 }
+  prove if high < 50 { rank(high, own.size) <= own.size }
 }
 
 fn choose(level: Level, all: [Usable], own: [Usable]) -> Usable? {
@@ -45,10 +93,11 @@ fn choose(level: Level, all: [Usable], own: [Usable]) -> Usable? {
   if level < 50 { min(value, own[0]) } else { max(value, own[own.size - 1]) }
 }
 
+fn pick(level: Level, sorted: [Usable]) -> Usable? { sorted.get(rank(level, sorted.size) - 1) }
+
 // The new truth is as likely to fall in any of the n + 1 gaps around n sorted outcomes. Rounding
 // away from the middle errs toward a high bound that holds, and a low one that doesn't.
-fn pick(level: Level, sorted: [Usable]) -> Usable? {
-  hundredths = level * (sorted.size + 1)
-  rank = if level < 50 { hundredths / 100 } else { hundredths.ceil_div(100) }
-  sorted.get(rank - 1)
+fn rank(level: Level, count: Size) -> Int {
+  hundredths = level * (count + 1)
+  if level < 50 { hundredths / 100 } else { hundredths.ceil_div(100) }
 }

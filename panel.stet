@@ -11,7 +11,9 @@ import ./bounding
 import ./doubting { Record }
 import ./planning { Planner }
 import ./remembering { Lineup }
-import ./scoring { check_total, is_accounted_for, is_charged, is_total, no_rounds }
+import ./scoring {
+  check_total, is_accounted_for, is_charged, is_judged, is_total, no_bounds, no_rounds,
+}
 import ./tuning
 import ./weighting { Weights }
 
@@ -217,8 +219,22 @@ pub fn Panel.new(loss: Loss = :squared, horizon: Horizon = 100) -> Panel {
 // Chooses the levels that later rounds get bounds for, in place of any earlier ones. Each is a
 // percent from 1 to 99, and they may be in any order. Rounds that are open keep their bounds.
 pub fn Panel.set_levels(edit self, levels: [Int], scale: Scale = :plain) fails Refusal {
+  claim fails
+    == (levels.any(level => not (1 <= level <= 99)) or not levels.all_distinct(level => level))
+  claim if fails { identical(self, old self) }
+  claim if succeeds {
+    @scale() == scale and every level: Int { @levels().has(level) == levels.has(level) }
+  }
+
+  claim identical(self, Panel { ..old self, planner: @planner })
+  claim identical(@planner.memory, old @planner.memory)
+    and identical(@planner.tallies, old @planner.tallies)
+
   var checked = List<Level>()
-  for number in levels {
+  for at, number in levels {
+    invariant checked.size == at and every earlier in 0..at { checked[earlier] == levels[earlier] }
+    invariant checked.all_distinct(level => level)
+
     level = Level.of(number) else fail Refusal.bad_level(number)
     if checked.has(level) { fail Refusal.repeated_level(level) }
     checked.push(level)
@@ -228,7 +244,11 @@ pub fn Panel.set_levels(edit self, levels: [Int], scale: Scale = :plain) fails R
 }
 
 // Returns the levels, lowest first.
-pub fn Panel.levels(self) -> List<Int> { @planner.levels.map(level => Int(level)) }
+pub fn Panel.levels(self) -> List<Int> {
+  claim every at in 1..result.size { result[at - 1] < result[at] }
+
+  @planner.levels.map(level => Int(level))
+}
 
 pub fn Panel.scale(self) -> Scale { @planner.scale }
 
@@ -256,6 +276,21 @@ pub fn Panel.open(edit self, take predictions: Map<Text, F64>) -> Forecast? fail
       and @recorded(forecast.round) is some(recorded)
       and identical(recorded.predictions, offered)
       and identical(recorded.blend, forecast.blend)
+      and identical(recorded.bounds, forecast.bounds)
+  }
+
+  claim if succeeds and result is some(forecast) {
+    identical(
+      forecast.bounds,
+      (old @planner).bounds(remembering.lineup_of((old @weights).counted(offered)), forecast.blend),
+    )
+  }
+
+  // A higher level never has a lower bound.
+  claim if succeeds and result is some(forecast) {
+    every low in forecast.bounds {
+      every high in forecast.bounds { low.level > high.level or low.value <= high.value }
+    }
   }
 
   claim if succeeds and result is some(forecast) {
@@ -280,10 +315,9 @@ pub fn Panel.open(edit self, take predictions: Map<Text, F64>) -> Forecast? fail
 
   if predictions.is_empty() { return none }
   if @rounds_opened == Int.max_value() { fail Refusal.out_of_rounds }
-  var names = @weights.counted(predictions)
+  names = @weights.counted(predictions)
   blend = blending.blend(names.map(name => predictions[name]), @weights.shares(names))
-  names.sort()
-  lineup: Lineup = names
+  lineup = remembering.lineup_of(names)
   bounds = @planner.bounds(lineup, blend)
   @rounds_opened += 1
   @pending[@rounds_opened] = Round { predictions, blend, bounds, lineup }
@@ -330,6 +364,16 @@ pub fn Panel.score(edit self, round: Int, truth: F64) fails Refusal {
     }
   }
 
+  claim if succeeds and before.recorded(round) is some(recorded) {
+    every level: Level {
+      if recorded.bounds.first_where(bound => bound.level == level) is some(bound) {
+        is_judged(before.level_tally(level), @level_tally(level), bound.value, truth)
+      } else {
+        identical(@level_tally(level), before.level_tally(level))
+      }
+    }
+  }
+
   if not is_usable(truth) { fail Refusal.bad_truth }
   closed = @close(round)
   blend_loss = @loss.of(closed.blend, truth)
@@ -344,6 +388,10 @@ pub fn Panel.score(edit self, round: Int, truth: F64) fails Refusal {
   }
 
   @planner.judge(closed.bounds, truth)
+  prove every level, tally in @planner.tallies { tally.fits(@rounds_scored) } by {
+    cases closed.bounds.any(bound => bound.level == level)
+  }
+
   if take closed.lineup is some(lineup) { @planner.remember(lineup, closed.blend, truth) }
 }
 
@@ -489,6 +537,14 @@ pub fn Panel.report(self) -> Report {
     member.tally.fits(result.rounds_scored, result.blend_loss) and 0.0 <= member.weight <= 1.0
   }
 
+  // It lists each level that has had a bound scored, lowest first, with its own tally.
+  claim every level: Level {
+    result.levels.any(row => row.level == level) == (@level_tally(level).rounds > 0)
+  }
+
+  claim every at in 1..result.levels.size { result.levels[at - 1].level < result.levels[at].level }
+  claim every row in result.levels { identical(row.tally, @level_tally(row.level)) }
+
   names = @tallies.keys()
   shares = @weights.shares(names)
   members = List.filled_by(names.size, at => {
@@ -503,6 +559,10 @@ pub fn Panel.report(self) -> Report {
 
 // These let proved.stet speak of the private fields.
 internal spec fn Panel.stored_weights(self) -> Weights { @weights }
+
+internal spec fn Panel.level_tally(self, level: Level) -> LevelTally {
+  @planner.tallies.get(level) else no_bounds
+}
 
 internal spec fn Panel.has_totals(self, loss: Loss, rounds_scored: Int, blend_loss: F64) -> Bool {
   @loss == loss and @rounds_scored == rounds_scored and identical(@blend_loss, blend_loss)

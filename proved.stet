@@ -1,9 +1,9 @@
 // Rules about several calls. This file is only here for its proofs, and users can't import it.
 import ./blending { is_usable }
-import ./panel { Horizon, Loss, Panel }
+import ./panel { Horizon, Level, Loss, Panel, Scale }
 import ./weighting { shares_ignore_others }
 
-pub type Call = open(Map<Text, F64>) | score(Int, F64) | discard(Int)
+pub type Call = open(Map<Text, F64>) | score(Int, F64) | discard(Int) | set_levels(List<Int>, Scale)
 
 // Once a round is scored, scoring it again is refused, whatever calls come between.
 pub fn is_scored_twice(edit panel: Panel, round: Int, truths: (F64, F64), calls: [Call]) -> Bool {
@@ -53,8 +53,8 @@ pub fn are_blended_alike(
   unscored.open(predictions)?.blend == scored.open(predictions)?.blend
 }
 
-// Newcomers make no difference to the blend of a round that has a member. A member is a predictor
-// that has had a round scored.
+// Newcomers make no difference to the blend or the bounds of a round that has a member. A member is
+// a predictor that has had a round scored.
 pub fn are_newcomers_ignored(panel: Panel, predictions: Map<Text, F64>) -> Bool {
   require predictions.any((name, _) => panel.tally(name).rounds > 0)
 
@@ -70,7 +70,11 @@ pub fn are_newcomers_ignored(panel: Panel, predictions: Map<Text, F64>) -> Bool 
   prove identical(names, members.keys())
   prove identical(names, panel.stored_weights().counted(members))
   prove identical(names.map(name => predictions[name]), names.map(name => members[name]))
-  tried.open(predictions)?.blend == untried.open(members)?.blend
+  beside = tried.open(predictions) else return false
+  alone = untried.open(members) else return false
+  prove identical(beside.blend, alone.blend)
+  prove identical(beside.bounds, alone.bounds)
+  beside.blend == alone.blend and beside.bounds == alone.bounds
 }
 
 // After any calls on a new panel, its report agrees with books that were kept beside it, both in
@@ -112,6 +116,42 @@ pub fn is_reported_right(loss: Loss, horizon: Horizon, calls: [Call], name: Text
     and member.tally.regret() == blend_loss - own_loss
 }
 
+// The same goes for any one level, whose books use the bounds that were recorded with each round.
+pub fn is_level_reported_right(loss: Loss, horizon: Horizon, calls: [Call], level: Level) -> Bool {
+  claim result
+
+  var panel = Panel.new(loss, horizon)
+  var rounds = 0, held = 0, shortfall = 0.0, spare = 0.0
+  for call in calls {
+    invariant panel.level_tally(level).rounds == rounds and panel.level_tally(level).held == held
+    invariant identical(panel.level_tally(level).shortfall, shortfall)
+    invariant identical(panel.level_tally(level).spare, spare)
+
+    if call is :score(round, truth)
+        and is_usable(truth)
+        and panel.recorded(round) is some(recorded)
+        and recorded.bounds.first_where(bound => bound.level == level) is some(bound) {
+      rounds += 1
+      if truth <= bound.value {
+        held += 1
+        spare += bound.value - truth
+      } else {
+        shortfall += truth - bound.value
+      }
+    }
+
+    make(edit panel, call)
+  }
+
+  report = panel.report()
+  row = report.levels.first_where(row => row.level == level) else return rounds == 0
+  rounds > 0
+    and row.tally.rounds == rounds
+    and row.tally.held == held
+    and row.tally.shortfall == shortfall
+    and row.tally.spare == spare
+}
+
 // This repeats `Loss.of` on purpose, so that a slip there can't change the books too.
 fn cost(loss: Loss, miss: F64) -> F64 {
   if loss == :squared { miss.abs() * miss.abs() } else { miss.abs() }
@@ -119,7 +159,7 @@ fn cost(loss: Loss, miss: F64) -> F64 {
 
 fn closes(call: Call, round: Int) -> Bool {
   match call {
-    :open(_) => false
+    :open(_) | :set_levels(_, _) => false
     :score(other, _) | :discard(other) => other == round
   }
 }
@@ -130,5 +170,6 @@ fn make(edit panel: Panel, call: Call) {
     :open(predictions) => _ = panel.open(predictions) catch _ { return }
     :score(round, truth) => panel.score(round, truth) catch _ {}
     :discard(round) => panel.discard(round) catch _ {}
+    :set_levels(levels, scale) => panel.set_levels(levels, scale) catch _ {}
   }
 }

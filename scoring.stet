@@ -89,7 +89,23 @@ internal fn LevelTally.fits(self, rounds: Int) -> Bool {
   1 <= @rounds <= rounds and 0 <= @held <= @rounds and is_total(@shortfall) and is_total(@spare)
 }
 
+// Whether `after` is `before` with exactly one more round, that had this bound and this truth.
+pub spec fn is_judged(before: LevelTally, after: LevelTally, bound: F64, truth: F64) -> Bool {
+  after.rounds == before.rounds + 1
+    and if truth <= bound {
+      after.held == before.held + 1
+        and identical(after.shortfall, before.shortfall)
+        and identical(after.spare, before.spare + (bound - truth))
+    } else {
+      after.held == before.held
+        and identical(after.shortfall, before.shortfall + (truth - bound))
+        and identical(after.spare, before.spare)
+    }
+}
+
 internal fn LevelTally.with_round(self, bound: F64, truth: F64) -> LevelTally {
+  claim is_judged(self, result, bound, truth)
+
   if truth <= bound {
     LevelTally { ..self, rounds: @rounds + 1, held: @held + 1, spare: @spare + (bound - truth) }
   } else {
