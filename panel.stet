@@ -273,6 +273,7 @@ pub fn Panel.open(edit self, take predictions: Map<Text, F64>) -> Forecast? fail
 
   claim if succeeds and result is some(forecast) {
     forecast.round == old @rounds_opened + 1
+      and @rounds_opened == forecast.round
       and @recorded(forecast.round) is some(recorded)
       and identical(recorded.predictions, offered)
       and identical(recorded.blend, forecast.blend)
@@ -380,8 +381,8 @@ pub fn Panel.score(edit self, round: Int, truth: F64) fails Refusal {
   @rounds_scored += 1
   @blend_loss += blend_loss
   check_total(@blend_loss)
-  reweigh(edit @weights, edit @records, @tallies, closed, truth, @loss)
-  charge(edit @tallies, closed, truth, @loss)
+  reweigh(edit @weights, edit @records, @tallies, closed.predictions, truth, @loss)
+  charge(edit @tallies, closed.predictions, closed.blend, truth, @loss)
   prove every name, tally in @tallies { tally.fits(@rounds_scored, @blend_loss) } by {
     scoring.stays_within(before.tally(name).blend_loss, before.blend_loss, blend_loss)
     cases closed.predictions.has(name)
@@ -400,28 +401,28 @@ fn reweigh(
   edit weights: Weights,
   edit records: Map<Text, Record>,
   tallies: Map<Text, Tally>,
-  round: Round,
+  predictions: Map<Text, F64>,
   truth: F64,
   loss: Loss,
 ) {
   claim every name: Text {
-    if round.predictions.has(name) {
+    if predictions.has(name) {
       weights.logs.has(name)
     } else {
       identical(weights.logs.get(name), (old weights).logs.get(name))
     }
   }
 
-  names = weights.counted(round.predictions)
-  losses = names.map(name => loss.of(round.predictions[name], truth))
+  names = weights.counted(predictions)
+  losses = names.map(name => loss.of(predictions[name], truth))
   leaders = weights.leaders(names)
   weights.learn(names, doubting.review(edit records, tallies, names, losses, leaders, loss))
-  if names.size == round.predictions.size { return }
+  if names.size == predictions.size { return }
   var newcomers = Map<Text, F64>()
-  for name, value in round.predictions {
+  for name, value in predictions {
     invariant every other: Text {
       newcomers.has(other)
-        == (round.predictions.has(other) and not _rest.has(other) and not weights.logs.has(other))
+        == (predictions.has(other) and not _rest.has(other) and not weights.logs.has(other))
     }
 
     if not weights.logs.has(name) { newcomers[name] = loss.of(value, truth) }
@@ -431,16 +432,24 @@ fn reweigh(
 }
 
 // Adds a round to the tally of each predictor that took part in it.
-fn charge(edit tallies: Map<Text, Tally>, round: Round, truth: F64, loss: Loss) {
+fn charge(
+  edit tallies: Map<Text, Tally>,
+  predictions: Map<Text, F64>,
+  blend: F64,
+  truth: F64,
+  loss: Loss,
+) {
+  proved require not predictions.is_empty()
+
   claim every name: Text {
-    if round.predictions.get(name) is some(value) {
+    if predictions.get(name) is some(value) {
       tallies.get(name) is some(tally)
         and is_total(tally.loss)
         and is_charged(
           (old tallies).get(name) else no_rounds,
           tally,
           loss.of(value, truth),
-          loss.of(round.blend, truth),
+          loss.of(blend, truth),
         )
     } else {
       identical(tallies.get(name), (old tallies).get(name))
@@ -450,10 +459,10 @@ fn charge(edit tallies: Map<Text, Tally>, round: Round, truth: F64, loss: Loss) 
   claim tallies.values().sum(tally => tally.rounds)
     > (old tallies).values().sum(tally => tally.rounds)
 
-  blend_loss = loss.of(round.blend, truth)
-  for name, value in round.predictions {
+  blend_loss = loss.of(blend, truth)
+  for name, value in predictions {
     invariant every other: Text {
-      if not _rest.has(other) and round.predictions.get(other) is some(predicted) {
+      if not _rest.has(other) and predictions.get(other) is some(predicted) {
         tallies.get(other) is some(tally)
           and is_total(tally.loss)
           and is_charged(
@@ -468,7 +477,7 @@ fn charge(edit tallies: Map<Text, Tally>, round: Round, truth: F64, loss: Loss) 
     }
 
     invariant tallies.values().sum(tally => tally.rounds) + _rest.size()
-      == (old tallies).values().sum(tally => tally.rounds) + round.predictions.size
+      == (old tallies).values().sum(tally => tally.rounds) + predictions.size
 
     edit tally = tallies.get_or_insert(name, no_rounds)
     tally = tally.with_round(loss.of(value, truth), blend_loss)
@@ -566,4 +575,17 @@ internal spec fn Panel.level_tally(self, level: Level) -> LevelTally {
 
 internal spec fn Panel.has_totals(self, loss: Loss, rounds_scored: Int, blend_loss: F64) -> Bool {
   @loss == loss and @rounds_scored == rounds_scored and identical(@blend_loss, blend_loss)
+}
+
+// Whether two panels are the same in all but their levels and what follows from those.
+internal spec fn Panel.blends_like(self, other: Panel) -> Bool {
+  other.has_totals(@loss, @rounds_scored, @blend_loss)
+    and @rounds_opened == other.rounds_opened
+    and identical(@weights, other.weights)
+    and identical(@tallies, other.tallies)
+    and identical(@records, other.records)
+    and every round: Int {
+      identical(@recorded(round)?.predictions, other.recorded(round)?.predictions)
+        and identical(@recorded(round)?.blend, other.recorded(round)?.blend)
+    }
 }

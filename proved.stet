@@ -77,6 +77,47 @@ pub fn are_newcomers_ignored(panel: Panel, predictions: Map<Text, F64>) -> Bool 
   beside.blend == alone.blend and beside.bounds == alone.bounds
 }
 
+// Levels make no difference to any blend, weight or member's tally. A twin that gets every call
+// apart from those that set levels stays like the panel.
+pub fn leave_out_levels(edit panel: Panel, edit twin: Panel, calls: [Call]) {
+  proved require panel.blends_like(twin)
+
+  claim panel.blends_like(twin)
+
+  for call in calls {
+    invariant panel.blends_like(twin)
+
+    match call {
+      :open(predictions) => open_both(edit panel, edit twin, predictions)
+      :score(round, truth) => score_both(edit panel, edit twin, round, truth)
+      :discard(_) => {
+        make(edit panel, call)
+        make(edit twin, call)
+      }
+      :set_levels(_, _) => make(edit panel, call)
+    }
+  }
+}
+
+fn open_both(edit panel: Panel, edit twin: Panel, predictions: Map<Text, F64>) {
+  proved require panel.blends_like(twin)
+
+  claim panel.blends_like(twin)
+
+  make(edit panel, :open(predictions))
+  make(edit twin, :open(predictions))
+}
+
+fn score_both(edit panel: Panel, edit twin: Panel, round: Int, truth: F64) {
+  proved require panel.blends_like(twin)
+
+  claim panel.blends_like(twin)
+
+  make(edit panel, :score(round, truth))
+  make(edit twin, :score(round, truth))
+  prove identical(panel.stored_weights(), twin.stored_weights())
+}
+
 // After any calls on a new panel, its report agrees with books that were kept beside it, both in
 // all and for any one name. The books use none of the package's arithmetic.
 pub fn is_reported_right(loss: Loss, horizon: Horizon, calls: [Call], name: Text) -> Bool {
