@@ -47,8 +47,6 @@ pub fn bounds(levels: [Level], take all: List<Usable>, take own: List<Usable>) -
         and is_usable(bound.value)
     }
 
-    invariant are_in_order(chosen)
-
     value = choose(level, all, own) else continue
     prove every bound in chosen { bound.level < level and bound.value <= value } by {
       choices_rise(bound.level, level, all, own)

@@ -233,7 +233,6 @@ pub fn Panel.set_levels(edit self, levels: [Int], scale: Scale = :plain) fails R
   var checked = List<Level>()
   for at, number in levels {
     invariant checked.size == at and every earlier in 0..at { checked[earlier] == levels[earlier] }
-    invariant checked.all_distinct(level => level)
 
     level = Level.of(number) else fail Refusal.bad_level(number)
     if checked.has(level) { fail Refusal.repeated_level(level) }

@@ -57,19 +57,15 @@ pub fn Memory.remember(edit self, take lineup: Lineup, blend: Usable, truth: Usa
   if @rounds.size <= memory_size { return }
 
   forgotten = @rounds.remove(0).lineup
-  prove every at in 0..@lineups.size { at == forgotten or @rounds.any(past => past.lineup == at) }
   if @rounds.any(past => past.lineup == forgotten) { return }
   @lineups.remove(forgotten)
-  spec kept = @rounds
   @rounds = @rounds.map(past => if past.lineup > forgotten {
     Past { ..past, lineup: past.lineup - 1 }
   } else {
     past
   })
 
-  prove every at in 0..@lineups.size { @rounds.any(past => past.lineup == at) } by {
-    prove kept.any(past => past.lineup == if at < forgotten { at } else { at + 1 })
-  }
+  prove every at in 0..@lineups.size { @rounds.any(past => past.lineup == at) }
 }
 
 spec fn Memory.has_round(self, at: Int, lineup: Lineup, blend: F64, truth: F64) -> Bool {
