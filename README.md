@@ -1,5 +1,5 @@
 # panel
-A Stet package that blends several forecasts into one. Give it each predictor's number, use the blend, and report the truth when you learn it. Weight shifts toward whoever has been right lately. Predictors may skip rounds or join at any time, and there's no learning rate to choose.
+A Stet package that blends several forecasts into one. Give it each predictor's number, use the blend, and report the truth when you learn it. Weight shifts toward whoever has been right lately. Predictors may skip rounds or join at any time, and there's no learning rate to choose. It also gives bounds to plan by, such as the number that the truth will stay at or under 90% of the time.
 
 Add it with `stet add DIR forecast/panel`, where DIR is this folder.
 
@@ -25,18 +25,51 @@ demo/main.stet is a longer example, with abstentions, a newcomer and a leader th
 | Call | What it does |
 |-|-|
 | `Panel.new(loss, horizon)` | `loss` is `:squared` (the default) or `:absolute`. `horizon` is about how many rounds a predictor stays the best (100). A shorter one follows a new leader sooner, and a longer one is steadier. |
-| `open(predictions)` | Records a round, and returns its number and its blend, or none if there are no predictions. A name that's left out abstains, and a new name is on trial. |
-| `score(round, truth)` | Closes the round, charges those who predicted in it, and moves their weights. Open rounds may be scored in any order. |
+| `set_levels(levels, scale)` | Chooses the levels that later rounds get bounds for, in place of any earlier ones. They're percents from 1 to 99, in any order. `scale` is `:plain` (the default) or `:relative`. `levels()` and `scale()` read them back. |
+| `open(predictions)` | Records a round, and returns its number, its blend and its bounds, or none if there are no predictions. A name that's left out abstains, and a new name is on trial. |
+| `score(round, truth)` | Closes the round, charges those who predicted in it, moves their weights, and judges its bounds. Open rounds may be scored in any order. |
 | `discard(round)` | Closes a round whose truth will never come. A round is kept until it's scored or discarded. |
-| `report()` | Gives the rounds scored, the blend's total loss, and each member's weight and tally. |
+| `report()` | Gives the rounds scored, the blend's total loss, each member's weight and tally, and each level's tally. |
 | `tally(name)` | Gives a member's loss and the blend's, over the rounds that it predicted in. `regret()` is negative if the blend did better. |
-| `open_rounds()`, `recorded(round)` | List the open rounds, and give one's predictions and blend. |
+| `open_rounds()`, `recorded(round)` | List the open rounds, and give one's predictions, blend and bounds. |
 
-A call fails with a `Refusal` if its round isn't open, or if a number isn't usable: NaN, or beyond ±1e100, where sums of squared losses could overflow. `open` also fails if the round numbers have run out, which only a damaged saved copy can bring about. `open` and `score` take time in proportion to the round's predictions, 3 to 4 µs together for ten.
+A call fails with a `Refusal` if its round isn't open, or if a number isn't usable: NaN, or beyond ±1e100, where sums of squared losses could overflow. `set_levels` fails if a level is repeated or out of range. `open` also fails if the round numbers have run out, which only a damaged saved copy can bring about. `open` and `score` take time roughly in proportion to the round's predictions, 3 to 4 µs together for ten, and 2 to 3 µs more with a few levels.
 
-`json.encode(demand)` saves a panel with its open rounds, and `json.decode<Panel>(saved)` restores it. Save before you hand out a round's number, since an older copy would use that number again.
+`json.encode(demand)` saves a panel with its open rounds, levels and remembered rounds, and `json.decode<Panel>(saved)` restores it. Save before you hand out a round's number, since an older copy would use that number again.
 
-A copy is refused if a field is missing or out of range, or if it contradicts itself: a blend outside its round's predictions, more rounds scored than were closed, a tally that's negative or more than the panel's totals, more rounds scored than the tallies add up to, a total loss for the blend that's more than theirs add up to (by over 9e-16 of it for each round, which allows for rounding), or a member that lacks a weight or a tally. Copies from earlier releases are restored, so the fields that they lack (`records`, `settled_gap` and `quiet_rounds_left`) may be missing. There's no checksum, so damage that leaves a possible value, such as a changed weight, isn't noticed.
+A copy is refused if a field is missing or out of range, or if it contradicts itself: a blend outside its round's predictions, more rounds scored than were closed, a tally that's negative or more than the panel's totals, more rounds scored than the tallies add up to, a total loss for the blend that's more than theirs add up to (by over 9e-16 of it for each round, which allows for rounding), a member that lacks a weight or a tally, levels that are repeated or out of order, a round's bounds out of order, a level that held more often than it was scored or was scored in more rounds than the panel, more rounds remembered than 100 or than were scored, or a lineup that doesn't fit its round. Copies from earlier releases are restored, so the fields that they lack (`records`, `settled_gap`, `quiet_rounds_left`, `planner`, and a round's `bounds` and `lineup`) may be missing. A copy from before bounds has no levels and nothing remembered, and its open rounds are scored but not remembered. There's no checksum, so damage that leaves a possible value, such as a changed weight, isn't noticed.
+
+## Bounds to plan by
+A blend is too low about half the time. To have enough stock on nine days in ten, order by the bound at level 90:
+
+```stet
+import forecast/panel { Panel }
+
+fn main() {
+  var demand = Panel.new()
+  demand.set_levels([90])
+  for sold in [103.0, 98.0, 110.0, 100.0, 95.0, 104.0, 99.0, 107.0, 101.0, 106.0] {
+    forecast = demand.open(Map<Text, F64>.of_pairs([("trend", 100.0)])) else continue
+
+    // Level 90 has no bound until nine rounds are scored, so until then add a margin of your own.
+    stock = forecast.bound(90) else (1.25 * forecast.blend)
+    Console.print("order {stock.ceil()}")  // 125 nine times, and then 110
+    demand.score(forecast.round, sold)
+  }
+
+  for row in demand.report().levels {
+    Console.print("level {row.level} held in {row.tally.held} of {row.tally.rounds} rounds")
+  }
+}
+```
+`forecast.bounds` lists all of a round's bounds, lowest level first. The report has each level that has had a bound scored, even one that you've dropped. Its tally has the `rounds`, how many `held` (the truth was at or under the bound), and how far truths were above their bounds (`shortfall`) and below them (`spare`), in all.
+
+With or without levels, a panel remembers the last 100 rounds that it scored. A round's miss is its truth less its blend, and its lineup is the predictors that counted in that blend. Each different lineup is kept once, so a wide panel whose lineup changes every round holds and saves its names up to 100 times.
+- Level p takes the kth lowest of the n misses, where k is p × (n + 1) / 100, rounded down if p is under 50, and otherwise up. The bound is the blend plus that miss, held within ±1e100, and may lie outside the predictions. If k isn't from 1 to n, there's no bound, so levels 1 and 99 need 99 misses.
+- If at least 20 remembered rounds have the new round's lineup, only their misses are used, since misses are larger when your best predictor is away. A level that they're too few for goes by all the misses, but takes no less than the lineup's highest, or, if it's under 50, no more than its lowest.
+- Relative bounds suit jobs of very different sizes. Each miss is divided by the size of its own blend, and the chosen one is multiplied by that of the new blend. A round with a blend of 0 isn't counted, and gets no bounds.
+
+**Bounds lag when the misses suddenly grow,** since they only know the past. If every miss is now above all the old ones, the bound at level 90 fails ten times in a row before it catches up, and the old misses take 100 rounds to leave. And if the same miss keeps coming, a truth that should equal its bound can be a rounding error above it, and then counts as not held.
 
 ## How it learns
 The blend is the weighted mean of the members' predictions. Scoring moves weight only among the round's members, in four steps:
@@ -54,19 +87,24 @@ The panel mostly remembers the last few rounds, so it can't protect you from eve
 ## What's proved
 - The blend lies between the lowest and highest predictions offered. (The mean is held to that range, against rounding. That it's the right mean is only tested.)
 - A round with no predictions gives no answer, and one with usable predictions gives one, unless the round numbers have run out.
-- A round that has a member blends exactly as it would without its newcomers.
+- A round that has a member gets exactly the blend and the bounds that it would without its newcomers.
 - Scoring a round leaves an abstainer's tally and stored weight exactly as they were. Those who sat it out are blended with each other just as they would have been, even if newcomers joined in it.
 - An open round can be scored with any usable truth. After that, scoring it again is refused, whatever calls come between.
-- A round records the predictions that were offered and the blend that was returned, and no call alters them while it's open. `open_rounds()` lists exactly the open ones, oldest first.
+- A round records the predictions that were offered and the blend and bounds that were returned, and no call alters them while it's open. `open_rounds()` lists exactly the open ones, oldest first.
 - After any calls on a new panel, the report has the right count of scored rounds and the right total loss for the blend. It lists each predictor that has had a round scored, once, and nobody else. Each one's tally adds up the squared or absolute misses of its recorded predictions, and of the recorded blends, over just its own rounds. The sums are in floating point, in the order of scoring.
+- Setting levels is refused exactly when one is repeated or out of range. Otherwise those levels are read back, lowest first.
+- Within a round, a higher level never has a lower bound.
+- After any calls on a new panel, the report lists just the levels that have had a bound scored, lowest first. Each one's tally counts each of its scored rounds once, against the bound that was recorded with that round.
+- Levels change no blend, weight or member's tally, whenever they're set.
 - Regret is the blend's loss less the member's, and is negative exactly when the blend lost less. No loss is negative, and an exact prediction loses nothing.
 - A refused call changes nothing.
 - No run of calls leads to any of the contradictions for which a saved copy is refused, apart from a total loss that's more than the tallies add up to. That one is checked on every save, with a panic.
 
-The proofs cover calls that return. That every weight, share and total stays a finite number is checked on every call, with a panic, and tested on extreme values.
+The proofs cover calls that return. That every weight, share and total stays a finite number, that no bound is NaN and that a lineup's names are in order is checked on every call, with a panic, and tested on extreme values.
 
 ## What's only tested
 - **How the weights move.** They're compared with a plain model, and tried on simulated data with changing leaders, abstentions, newcomers, wild values, lucky guesses and quiet spells, and with runs of wrong truths while some predictors are stuck. Of two predictors, the one that always missed by over twice as much counts for less, on generated histories. On others, one that missed by ten times as much isn't put ahead of anyone in its round by luck, gains no more on those who are away than a miss of a third of its usual size would, and leads once it has mended. There's no proved bound on regret.
+- **Which levels get a bound, and its value.** They're compared with a plain model, which covers what's remembered, lineups and both scales. How often a bound holds is tried on simulated data: at level 90, it's 88% to 94% of rounds whether or not the best predictor is away, and 88% to 95% for a relative bound on large jobs and on the others.
 - **Scoring a newcomer's trial.** On generated histories, the members go on to exactly the blends that they'd have given without it, and it starts where it should.
 - **The weights in the report,** which are only proved to be from 0 to 1, and the order of its members. The weights are parts of a whole. An abstainer's stays the same, apart from rounding, unless a newcomer joins. Then every abstainer's shrinks by the same factor. With a and b at a half each, scoring a round of a and a newcomer leaves b at a third if the newcomer did as well as a, and near a half if it did far worse.
-- **Saving.** A restored panel equals the original, and rounding never takes a sound copy's total loss too far above its tallies'. A sample copy, with any one or two of its named numbers replaced by extreme ones, is either refused or carries on without a panic.
+- **Saving.** A restored panel equals the original, and rounding never takes a sound copy's total loss too far above its tallies'. A sample copy, with any one or two of its named numbers replaced by extreme ones, is either refused or carries on without a panic. So does one with bounds, with any one replaced.

@@ -78,6 +78,27 @@ test "a bound is held within the usable range" {
   expect next_bounds(panel, [("a", edge)]) == [(50, edge)]
 }
 
+// README.md gives these figures.
+test "stock is ordered by level 90 from the tenth round" {
+  var panel = Panel.new(), orders = List<F64?>()
+  panel.set_levels([90])
+  for sold in [103.0, 98.0, 110.0, 100.0, 95.0, 104.0, 99.0, 107.0, 101.0, 106.0] {
+    forecast = offer(edit panel, [("trend", 100.0)])
+    orders.push(forecast.bound(90))
+    panel.score(forecast.round, sold)
+  }
+
+  expect orders[..9].all(order => order is none) and orders[9] == 110.0
+}
+
+test "when the misses suddenly grow, level 90 fails ten times before it catches up" {
+  var panel = Panel.new()
+  for _ in 0..100 { _ = play(edit panel, [("a", 100.0)], 101.0) }
+  panel.set_levels([90])
+  for _ in 0..11 { _ = play(edit panel, [("a", 100.0)], 150.0) }
+  expect level_rows(panel) == [(90, 11, 1, 490.0, 0.0)]
+}
+
 fn at_100(names: [Text]) -> List<(Text, F64)> { names.map(name => (copy name, 100.0)) }
 
 test "a lineup goes by its own misses once 20 are remembered" {
