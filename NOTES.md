@@ -1,28 +1,35 @@
 # Notes
 
 ## Open questions
-None.
+- Should a newcomer that's first scored beside no member start level with the members that are left? Today it starts with the weight that the first members started with, as it always has. So once a leader that had nearly all the weight is retired, such a newcomer gets nearly all of it, until it's scored beside the others.
 
 ## Rules that must always hold
 1. The blend is never below the lowest prediction that I offered, or above the highest.
 2. A round with no predictions gives no answer, and any round with usable ones gives one, while there's a round number left. Only a damaged saved copy can have used all 2^63 − 1.
-3. A predictor that sits a round out is charged nothing, and its weight doesn't move. The report gives that weight as a part of the whole, which only a newcomer changes. Then every abstainer's part shrinks by the same factor, which may depend on how the newcomer did.
+3. A predictor that sits a round out is charged nothing, and its weight doesn't move. The report gives that weight as a part of the whole, which only a newcomer or a retirement changes. A newcomer shrinks every abstainer's part by the same factor, which may depend on how it did, and a retirement grows every remaining part by the same factor.
 4. No round is scored twice.
 5. A round is scored against the predictions and the blend from when I opened it, whatever has happened since.
 6. A call that's refused changes nothing.
 7. The blend follows whoever has been right lately. One lucky round doesn't outweigh a long, far worse record, and still no predictor is written off for good.
-8. The report gives each member's loss and the blend's, over exactly the scored rounds that the member predicted in.
+8. The report gives each member's loss and the blend's, over exactly the scored rounds that the member predicted in. A name that's used again after it was retired is a new member.
 9. Every copy that a panel saved, in this version or an earlier one, can be restored, and one with any of the contradictions that README.md lists is refused.
 10. Trying out a newcomer beside my members changes neither that round's blend nor how the members stand to each other after it.
 11. Within a round, a higher level never has a lower bound.
 12. A round is judged once, against the bounds that it was given when I opened it, whatever has happened since.
 13. Levels change no blend, weight or member's tally, and a newcomer on trial beside my members changes no bound in its round.
+14. A retired member stays out of the report until I offer its name again and that round is scored. Nothing from its past then counts in its weight or its tally.
+15. Retiring a member changes no other member's tally, and neither the rounds scored nor the blend's total loss.
+16. The next round of just the remaining members gets exactly the blend and the bounds that it would have got if I hadn't retired anyone.
 
 ## Other rules
 - Rounds are numbered from 1, and a panel never uses a number twice.
 - One bad prediction refuses its whole round. It isn't taken as an abstention.
-- A newcomer is in the report once one of its rounds is scored, and never leaves. A discarded round doesn't end its trial.
+- A newcomer is in the report once one of its rounds is scored, and leaves only if it's retired. A discarded round doesn't end its trial.
 - Once one of a newcomer's rounds is scored, it's a member in its other open rounds too, and wins or loses weight in them. Their recorded blends and lineups still leave it out.
+- A round that's open when one of its members is retired keeps its recorded predictions, blend, bounds and lineup. Scoring it charges and weighs the others as if that member had sat it out, even if the name has joined again since. So a newcomer that was on trial beside only that member is then beside none.
+- Such a round still counts in the rounds scored, the blend's total loss and the levels' tallies, and is remembered, even if all its predictors were retired.
+- The last member may be retired too. The report then has the panel's totals and no members.
+- Lineups go by name, so once a retired name is a member again, the remembered rounds that it was in count toward its lineups' bounds.
 - A record is "far worse" (rule 7) if its usual miss over the last six rounds is more than three times a rival's. So a predictor that mends waits five rounds longer to come back, and so does one that glitched twice in six rounds.
 - Rule 7 protects only those who predicted in the lucky round, since an abstainer's weight can't move (rule 3). At a low rate, a predictor that's ten times worse can pass one that's away and far behind, and a lucky round can help it to.
 - If none of a scored round's predictors is a member yet, they start with the weight that the first members started with.
