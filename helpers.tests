@@ -41,3 +41,7 @@ pub fn level_rows(panel: Panel) -> List<(Int, Int, Int, F64, F64)> {
     (Int(row.level), row.tally.rounds, row.tally.held, row.tally.shortfall, row.tally.spare)
   })
 }
+
+pub fn member_names(panel: Panel) -> List<Text> {
+  panel.report().members.map(member => member.name)
+}

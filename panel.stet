@@ -12,7 +12,8 @@ import ./doubting { Record }
 import ./planning { Planner }
 import ./remembering { Lineup }
 import ./scoring {
-  check_total, is_accounted_for, is_charged, is_judged, is_total, no_bounds, no_rounds,
+  RetiredTotals, check_total, is_accounted_for, is_charged, is_judged, is_total, no_bounds,
+  no_rounds, nobody_retired,
 }
 import ./tuning
 import ./weighting { Weights }
@@ -56,7 +57,7 @@ pub type Round {
   claim if @lineup is some(names) { names.all(name => @predictions.has(name)) }
 
 // How the blend has fared, in all and against each member. The members are in the order that they
-// were first scored. The levels are those that have had a bound scored, lowest first.
+// joined. The levels are those that have had a bound scored, lowest first.
 pub data Report {
   rounds_scored: Int,
   blend_loss: F64,
@@ -78,6 +79,7 @@ pub type Refusal =
   | out_of_rounds  // Only a damaged copy can have counted this far.
   | bad_level(Int)
   | repeated_level(Int)
+  | not_a_member(Text)
 
 pub Refusal is Shown {
   fn text(self) -> Text {
@@ -90,6 +92,7 @@ pub Refusal is Shown {
       :out_of_rounds => "every round number has been used"
       :bad_level(level) => "level {level} isn't from 1 to 99"
       :repeated_level(level) => "level {level} is given more than once"
+      :not_a_member(name) => "{name} isn't a member"
     }
   }
 }
@@ -105,15 +108,17 @@ pub type Panel {
   tallies: Map<Text, Tally>,
   records: Map<Text, Record>,
   planner: Planner,
+  retired_totals: RetiredTotals,
 }
   claim @rounds_opened >= 0
   claim every round, _ in @pending { 1 <= round <= @rounds_opened }
   claim 0 <= @rounds_scored <= @rounds_opened - @pending.size
   claim is_total(@blend_loss)
   claim if @rounds_scored == 0 { @blend_loss == 0.0 }
-  claim @tallies.is_empty() == (@rounds_scored == 0)
+  claim @retired_totals.fits(@rounds_scored, @blend_loss)
+  claim (@tallies.is_empty() and @retired_totals.rounds == 0) == (@rounds_scored == 0)
   claim every _, tally in @tallies { tally.fits(@rounds_scored, @blend_loss) }
-  claim @rounds_scored <= @tallies.values().sum(tally => tally.rounds)
+  claim @rounds_scored - @retired_totals.rounds <= @tallies.values().sum(tally => tally.rounds)
   claim every name, _ in @tallies { @weights.logs.has(name) }
   claim every name, _ in @weights.logs { @tallies.has(name) }
   claim @planner.fits(@rounds_scored)
@@ -134,19 +139,21 @@ type Saved {
   tallies: Map<Text, Tally>,
   records: Map<Text, Record> = Map(),
   planner: Planner = Planner.new(),
+  retired_totals: RetiredTotals = nobody_retired,
 }
   claim @rounds_opened >= 0
   claim every round, _ in @pending { 1 <= round <= @rounds_opened }
   claim 0 <= @rounds_scored <= @rounds_opened - @pending.size
   claim is_total(@blend_loss)
   claim if @rounds_scored == 0 { @blend_loss == 0.0 }
-  claim @tallies.is_empty() == (@rounds_scored == 0)
+  claim @retired_totals.fits(@rounds_scored, @blend_loss)
+  claim (@tallies.is_empty() and @retired_totals.rounds == 0) == (@rounds_scored == 0)
   claim every _, tally in @tallies { tally.fits(@rounds_scored, @blend_loss) }
-  claim @rounds_scored <= @tallies.values().sum(tally => tally.rounds)
+  claim @rounds_scored - @retired_totals.rounds <= @tallies.values().sum(tally => tally.rounds)
   claim every name, _ in @tallies { @weights.logs.has(name) }
   claim every name, _ in @weights.logs { @tallies.has(name) }
   claim @planner.fits(@rounds_scored)
-  claim is_accounted_for(@blend_loss, @rounds_scored, @tallies.values())
+  claim is_accounted_for(@blend_loss, @rounds_scored, @tallies.values(), @retired_totals)
 
 pub Saved is Json
 pub Round is Json
@@ -154,7 +161,7 @@ pub Panel is Json { is_saved = true }
 
 pub Panel is StandIn {
   fn stand_in(self) -> Saved {
-    if not is_accounted_for(@blend_loss, @rounds_scored, @tallies.values()) {
+    if not is_accounted_for(@blend_loss, @rounds_scored, @tallies.values(), @retired_totals) {
       panic("the tallies don't account for the blend's loss")
     }
 
@@ -168,6 +175,7 @@ pub Panel is StandIn {
       tallies: @tallies,
       records: @records,
       planner: @planner,
+      retired_totals: @retired_totals,
     }
   }
 
@@ -182,6 +190,7 @@ pub Panel is StandIn {
       tallies,
       records,
       planner,
+      retired_totals,
     } = take saved
 
     Panel {
@@ -194,6 +203,7 @@ pub Panel is StandIn {
       tallies,
       records,
       planner,
+      retired_totals,
     }
   }
 }
@@ -213,6 +223,7 @@ pub fn Panel.new(loss: Loss = :squared, horizon: Horizon = 100) -> Panel {
     tallies: Map(),
     records: Map(),
     planner: Planner.new(),
+    retired_totals: nobody_retired,
   }
 }
 
@@ -507,6 +518,15 @@ fn Panel.close(edit self, round: Int) -> Round {
   @pending.swap_remove(round) else fail Refusal.already_closed(round)
 }
 
+// Forgets a member's weight, tally and record. If its name is offered again, it's a newcomer.
+pub fn Panel.retire(edit self, name: Str) fails Refusal {
+  tally = @tallies.get(name) else fail Refusal.not_a_member(name)
+  @retired_totals.add(tally, @rounds_scored, @blend_loss)
+  @tallies.retain((other, _) => other != name)  // The report goes by their order.
+  @weights.forget(name)
+  @records.swap_remove(name)
+}
+
 // Returns what was recorded for a round, or none if it isn't open.
 pub fn Panel.recorded(self, round: Int) -> read Round? { @pending.get(round) }
 
@@ -518,7 +538,8 @@ pub fn Panel.open_rounds(self) -> List<Int> {
   @pending.keys().sorted()
 }
 
-// Returns a predictor's totals, which are all zero until one of its rounds is scored.
+// Returns a predictor's totals. They're all zero until one of its rounds is scored, and again once
+// it's retired.
 pub fn Panel.tally(self, name: Str) -> Tally {
   claim @tallies.has(name)
     or (result.rounds == 0 and result.loss == 0.0 and result.blend_loss == 0.0)
@@ -529,7 +550,7 @@ pub fn Panel.tally(self, name: Str) -> Tally {
 pub fn Panel.report(self) -> Report {
   claim result.rounds_scored == @rounds_scored and identical(result.blend_loss, @blend_loss)
 
-  // It lists everyone who has had a round scored, once, with their own tally, and nobody else.
+  // It lists each member once, with its own tally, and nobody else.
   claim every name: Text {
     result.members.any(member => member.name == name) == (@tally(name).rounds > 0)
   }

@@ -51,6 +51,7 @@ test "a refusal says what was wrong" {
   expect "{Refusal.out_of_rounds}" == "every round number has been used"
   expect "{Refusal.bad_level(100)}" == "level 100 isn't from 1 to 99"
   expect "{Refusal.repeated_level(90)}" == "level 90 is given more than once"
+  expect "{Refusal.not_a_member("b")}" == "b isn't a member"
 }
 
 test "scoring charges each predictor and the blend their loss" {

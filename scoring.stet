@@ -45,11 +45,39 @@ internal fn Tally.fits(self, rounds: Int, blend_loss: F64) -> Bool {
   1 <= @rounds <= rounds and is_total(@loss) and 0.0 <= @blend_loss <= blend_loss
 }
 
+// The most of a panel's rounds, and of its blend's loss, that retired members can account for. With
+// the members' tallies, it lets a saved copy's totals be checked.
+pub data RetiredTotals { rounds: Int, blend_loss: F64 }
+
+pub const nobody_retired = RetiredTotals { rounds: 0, blend_loss: 0.0 }
+
+// Whether these could be the retired totals in a panel that has these totals.
+pub fn RetiredTotals.fits(self, rounds: Int, blend_loss: F64) -> Bool {
+  0 <= @rounds <= rounds
+    and 0.0 <= @blend_loss <= blend_loss
+    and (@rounds > 0 or @blend_loss == 0.0)
+}
+
+// Adds a retired member's tally, in a panel that has these totals. Members share rounds, so their
+// tallies can add up to more than there is to account for.
+pub fn RetiredTotals.add(edit self, tally: Tally, rounds: Int, blend_loss: F64) {
+  @rounds += min(tally.rounds, rounds - @rounds)
+
+  // This rounds up, so that no loss that was accounted for ever stops being so.
+  @blend_loss = min((@blend_loss + tally.blend_loss) * (1.0 + F64.epsilon()), blend_loss)
+}
+
 // Whether these tallies account for the blend's total loss over so many rounds. Each round is in
-// the total once, and in at least one tally. Its rounding can part them by an epsilon of the total,
-// and the rest of the margin is for the rounding here.
-pub fn is_accounted_for(blend_loss: F64, rounds: Int, tallies: [Tally]) -> Bool {
-  unexplained = blend_loss - math.exact_sum(tallies.map(tally => tally.blend_loss))
+// the total once, and in at least one tally or the retired totals. Its rounding can part them by an
+// epsilon of the total, and the rest of the margin is for the rounding here.
+pub fn is_accounted_for(
+  blend_loss: F64,
+  rounds: Int,
+  tallies: [Tally],
+  retired: RetiredTotals,
+) -> Bool {
+  parts = tallies.map(tally => tally.blend_loss) + [retired.blend_loss]
+  unexplained = blend_loss - math.exact_sum(parts)
   unexplained <= 4.0 * F64.epsilon() * F64(rounds) * blend_loss
 }
 

@@ -94,6 +94,9 @@ pub fn Weights.admit(edit self, newcomers: Map<Text, F64>, members: [Text], loss
   }
 }
 
+// Drops a member's weight. The others aren't scaled up, since rounding would change their blends.
+pub fn Weights.forget(edit self, name: Str) { @logs.swap_remove(name) }
+
 fn relearned(edit tuner: Tuner, logs: [F64], losses: [F64]) -> List<F64> {
   require logs.size == losses.size, losses.size > 0
 

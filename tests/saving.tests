@@ -199,7 +199,7 @@ test "a copy with bounds is refused or works, with any one number damaged" {
   panel.set_levels([20, 50, 80], each(Scale.all))
   _ = offer(edit panel, [("a", 200.0)])
   saved = json.encode(panel)
-  count = 37
+  count = 39
   expect with_numbers(saved, [(count - 1, "7")]) != saved
   expect with_numbers(saved, [(count, "7")]) == saved
   damaged = with_numbers(saved, [(each(0..count), each(extremes))])
@@ -264,5 +264,49 @@ test "a copy is restored though every round's rounding went the same way" {
   var panel = Panel.new(:absolute)
   _ = play(edit panel, [("a", first)], 0.0)
   for _ in 0..100_000 { _ = play(edit panel, [("b", small)], 0.0) }
+  expect json.decode<Panel>(json.encode(panel)) == panel
+}
+
+test "a copy's totals may reach what its members and the retired account for, and go no further" {
+  var panel = Panel.new()
+  _ = play(edit panel, [("a", 2.0)], 0.0)
+  _ = play(edit panel, [("b", 3.0)], 0.0)
+  panel.retire("b")
+  expect json.decode<Panel>(with_totals(panel, 2, 13.0)) == panel
+  (rounds, blend_loss) = each((2, 13.001), (3, 13.0))
+  expect json.decode<Panel>(with_totals(panel, rounds, blend_loss)) fails json.Error { .. }
+}
+
+test "a copy is refused if its retired totals are impossible" {
+  var panel = json.decode<Panel>(first_release)
+  panel.retire("b")
+  saved = json.encode(panel)
+  sound = `{"rounds":1,"blend_loss":9}`
+  damaged = each(
+    `{"rounds":-1,"blend_loss":9}`,
+    `{"rounds":0,"blend_loss":9}`,
+    `{"rounds":2,"blend_loss":9}`,
+    `{"rounds":1,"blend_loss":-9}`,
+    `{"rounds":1,"blend_loss":10}`,
+    `{"rounds":1,"blend_loss":"NaN"}`,
+    `{"rounds":1}`,
+  )
+
+  expect saved.contains(sound)
+  expect json.decode<Panel>(saved.replace(sound, damaged)) fails json.Error { .. }
+}
+
+// Each small loss is under half of the large one's last digit, so a plain sum would lose it.
+test "a copy whose total loss is only just accounted for can still be saved after retirements" {
+  var panel = Panel.new(:absolute)
+  _ = play(edit panel, [("large", 1.0)], 0.0)
+  for n in 0..4 {
+    _ = play(edit panel, [("small {n}", F64.epsilon() / 4.0)], 0.0)
+  }
+
+  most = 1.0 + 21.0 * F64.epsilon()
+  expect json.try_decode<Panel>(with_totals(panel, 5, most + F64.epsilon())) is none
+  panel = json.decode<Panel>(with_totals(panel, 5, most))
+  for member in panel.report().members { panel.retire(member.name) }
   expect json.decode<Panel>(json.encode(panel)) == panel
 }

@@ -1,0 +1,112 @@
+// Whether a retired member is forgotten, and nothing else is.
+import json
+import ../helpers { level_rows, member_names, next_bounds, offer, play, weight }
+import ../panel { Forecast, Panel, Report, Tally }
+
+const trio: List<(Text, F64)> = [("a", 97.0), ("b", 103.0), ("c", 103.0)]
+
+fn after_two_rounds() -> Panel {
+  var panel = Panel.new()
+  for _ in 0..2 { _ = play(edit panel, trio, 100.0) }
+  panel
+}
+
+// The last release without retiring wrote this, after the two rounds.
+const without_retiring =
+  `{"loss":"squared","weights":{"tuner":{"horizon":100,"total_gap":0,"last_gap":0,"peak":0,`
+    + `"settled_gap":0,"quiet_rounds_left":0},"logs":{"a":0,"b":0,"c":0}},"rounds_opened":2,`
+    + `"pending":[],"rounds_scored":2,"blend_loss":1.9999999999999432,"tallies":{`
+    + `"a":{"rounds":2,"loss":18,"blend_loss":1.9999999999999432},`
+    + `"b":{"rounds":2,"loss":18,"blend_loss":1.9999999999999432},`
+    + `"c":{"rounds":2,"loss":18,"blend_loss":1.9999999999999432}},"records":{},`
+    + `"planner":{"levels":[],"scale":"plain","memory":{"rounds":[`
+    + `{"blend":100.99999999999999,"truth":100,"lineup":0},`
+    + `{"blend":100.99999999999999,"truth":100,"lineup":0}],`
+    + `"lineups":[["a","b","c"]]},"tallies":[]}}`
+
+fn expect_member(panel: Panel, name: Str, share: F64, tally: Tally) {
+  expect weight(panel, name).is_near(share, 1e-12)
+  expect panel.tally(name).rounds == tally.rounds and panel.tally(name).loss == tally.loss
+  expect panel.tally(name).blend_loss.is_near(tally.blend_loss, 1e-12)
+}
+
+test "a retired member leaves the report, even in an older copy, and the others make a whole" {
+  var panel = each(after_two_rounds(), json.decode<Panel>(without_retiring))
+  panel.retire("b")
+  expect panel.report().rounds_scored == 2 and panel.report().blend_loss.is_near(2.0, 1e-12)
+  expect member_names(panel) == ["a", "c"]
+  expect_member(panel, each("a", "c"), 0.5, Tally { rounds: 2, loss: 18.0, blend_loss: 2.0 })
+  expect panel.tally("b") == Tally { rounds: 0, loss: 0.0, blend_loss: 0.0 }
+  expect offer(edit panel, [("a", 10.0), ("c", 20.0)]) == Forecast { round: 3, blend: 15.0 }
+}
+
+test "retiring a name that isn't a member is refused by name, and changes nothing" {
+  var panel = after_two_rounds()
+  panel.retire("b")
+  round = offer(edit panel, [("a", 1.0), ("n", 2.0)]).round
+  if each(true, false) { panel.discard(round) }
+  before = panel
+  name = each("b", "z", "A", "n", "")
+  expect panel.retire(name) fails :not_a_member(name)
+  expect panel == before
+}
+
+test "a retired name that's used again starts on trial, and joins the end of the report" {
+  var panel = after_two_rounds()
+  panel.retire("b")
+  expect play(edit panel, trio, 100.0) == 100.0
+  expect member_names(panel) == ["a", "c", "b"]
+  expect_member(panel, each("a", "c"), 1.0 / 3.0, Tally { rounds: 3, loss: 27.0, blend_loss: 2.0 })
+  expect_member(panel, "b", 1.0 / 3.0, Tally { rounds: 1, loss: 9.0, blend_loss: 0.0 })
+}
+
+test "retiring a leader that had all the weight leaves it to the others, in their order" {
+  var panel = Panel.new()
+  _ = play(edit panel, [("a", 100.0), ("b", 110.0), ("c", 110.0)], 100.0)
+  expect weight(panel, "a") == 1.0
+  panel.retire("a")
+  expect member_names(panel) == ["b", "c"]
+  expect weight(panel, "b") == 0.5 and weight(panel, "c") == 0.5
+  expect offer(edit panel, [("b", 10.0), ("c", 20.0)]).blend == 15.0
+}
+
+test "retiring leaves the levels' tallies and the remembered lineups as they are" {
+  var panel = Panel.new()
+  panel.set_levels([50])
+  for _ in 0..30 { _ = play(edit panel, [("a", 100.0), ("b", 100.0)], 101.0) }
+  for _ in 0..19 { _ = play(edit panel, [("a", 100.0)], 130.0) }
+  panel.retire("b")
+  expect level_rows(panel) == [(50, 48, 29, 551.0, 0.0)]
+  expect next_bounds(panel, [("a", 100.0)]) == [(50, 101.0)]
+  _ = play(edit panel, [("a", 100.0)], 130.0)
+  expect next_bounds(panel, [("a", 100.0)]) == [(50, 130.0)]
+}
+
+test "a rebuilt predictor doesn't inherit its name's bad record, even through a save" {
+  var panel = Panel.new()
+  for _ in 0..10 { _ = play(edit panel, [("a", 101.0), ("b", 1100.0)], 100.0) }
+  panel.retire("b")
+  panel = json.decode<Panel>(json.encode(panel))
+  expect member_names(panel) == ["a"]
+
+  var twin = copy panel
+  for (value, expected) in [(102.0, 101.0), (100.0, 100.960), (100.0, 100.881), (100.0, 100.713)] {
+    blend = play(edit panel, [("a", 101.0), ("b", value)], 100.0)
+    expect blend.is_near(expected, 0.0005)
+    expect blend == play(edit twin, [("a", 101.0), ("z", value)], 100.0)
+  }
+}
+
+test "a panel whose members are all retired keeps its totals, is saved, and carries on" {
+  var panel = after_two_rounds()
+  _ = play(edit panel, [("d", 105.0)], 100.0)
+  before = panel.report()
+  for name in ["d", "a", "b", "c"] {
+    panel.retire(name)
+    expect json.decode<Panel>(json.encode(panel)) == panel
+  }
+
+  expect panel.report() == Report { ..before, members: [] }
+  expect play(edit panel, [("c", 10.0), ("a", 20.0)], 15.0) == 15.0
+  expect member_names(panel) == ["c", "a"]
+}
