@@ -35,7 +35,7 @@ pub fn Forecast.bound(self, level: Int) -> F64? {
   @bounds.first_where(bound => bound.level == level)?.value
 }
 
-// A round as it was when it was opened.
+// An open round, with what was recorded when it was opened.
 pub type Round {
   pub readonly predictions: Map<Text, F64>,
   pub readonly blend: F64,
@@ -44,6 +44,10 @@ pub type Round {
   // It can't be worked out later, when a trial may have ended. It's none if the round was opened by
   // a release that kept no lineups, and then the round isn't remembered.
   lineup: Lineup?,
+
+  // Its predictors that have been retired since. Scoring leaves them out, even if a name has joined
+  // again.
+  retired: Set<Text> = Set(),
 }
   claim not @predictions.is_empty()
   claim every _, value in @predictions { is_usable(value) }
@@ -55,6 +59,12 @@ pub type Round {
     @bounds[at - 1].level < @bounds[at].level and @bounds[at - 1].value <= @bounds[at].value
   }
   claim if @lineup is some(names) { names.all(name => @predictions.has(name)) }
+  claim @retired.all(name => @predictions.has(name))
+
+// Whether scoring this round would charge a predictor.
+internal spec fn Round.charges(self, name: Text) -> Bool {
+  @predictions.has(name) and not @retired.has(name)
+}
 
 // How the blend has fared, in all and against each member. The members are in the order that they
 // joined. The levels are those that have had a bound scored, lowest first.
@@ -336,7 +346,8 @@ pub fn Panel.open(edit self, take predictions: Map<Text, F64>) -> Forecast? fail
 }
 
 // Reports the truth for an open round, and closes it. Each predictor that took part is charged for
-// what it predicted then, and each bound that the round was given is judged.
+// what it predicted then, unless it has been retired since. Each bound that the round was given is
+// judged.
 pub fn Panel.score(edit self, round: Int, truth: F64) fails Refusal {
   spec before = old self
 
@@ -361,7 +372,7 @@ pub fn Panel.score(edit self, round: Int, truth: F64) fails Refusal {
 
   claim if succeeds and before.recorded(round) is some(recorded) {
     every name: Text {
-      if recorded.predictions.get(name) is some(value) {
+      if recorded.charges(name) and recorded.predictions.get(name) is some(value) {
         is_charged(
           before.tally(name),
           @tally(name),
@@ -386,24 +397,35 @@ pub fn Panel.score(edit self, round: Int, truth: F64) fails Refusal {
   }
 
   if not is_usable(truth) { fail Refusal.bad_truth }
-  closed = @close(round)
-  blend_loss = @loss.of(closed.blend, truth)
+  Round { predictions, blend, bounds, lineup, retired } = @close(round)
+  blend_loss = @loss.of(blend, truth)
   @rounds_scored += 1
   @blend_loss += blend_loss
   check_total(@blend_loss)
-  reweigh(edit @weights, edit @records, @tallies, closed.predictions, truth, @loss)
-  charge(edit @tallies, closed.predictions, closed.blend, truth, @loss)
+
+  charged = without(predictions, retired)
+  if charged.is_empty() {
+    @retired_totals.add(Tally { rounds: 1, loss: 0.0, blend_loss }, @rounds_scored, @blend_loss)
+  } else {
+    reweigh(edit @weights, edit @records, @tallies, charged, truth, @loss)
+    charge(edit @tallies, charged, blend, truth, @loss)
+  }
+
   prove every name, tally in @tallies { tally.fits(@rounds_scored, @blend_loss) } by {
     scoring.stays_within(before.tally(name).blend_loss, before.blend_loss, blend_loss)
-    cases closed.predictions.has(name)
+    cases charged.has(name)
   }
 
-  @planner.judge(closed.bounds, truth)
+  @planner.judge(bounds, truth)
   prove every level, tally in @planner.tallies { tally.fits(@rounds_scored) } by {
-    cases closed.bounds.any(bound => bound.level == level)
+    cases bounds.any(bound => bound.level == level)
   }
 
-  if take closed.lineup is some(lineup) { @planner.remember(lineup, closed.blend, truth) }
+  if take lineup is some(names) { @planner.remember(names, blend, truth) }
+}
+
+fn without(take predictions: Map<Text, F64>, names: Set<Text>) -> Map<Text, F64> {
+  if names.is_empty() { predictions } else { predictions.filter((name, _) => not names.has(name)) }
 }
 
 // Moves weight among those who count in a round, and then makes members of any who were on trial.
@@ -518,13 +540,17 @@ fn Panel.close(edit self, round: Int) -> Round {
   @pending.swap_remove(round) else fail Refusal.already_closed(round)
 }
 
-// Forgets a member's weight, tally and record. If its name is offered again, it's a newcomer.
+// Forgets a member's weight, tally and record. Rounds that are open keep its predictions, but will
+// be scored without it. If its name is offered again, it's a newcomer.
 pub fn Panel.retire(edit self, name: Str) fails Refusal {
   tally = @tallies.get(name) else fail Refusal.not_a_member(name)
   @retired_totals.add(tally, @rounds_scored, @blend_loss)
   @tallies.retain((other, _) => other != name)  // The report goes by their order.
   @weights.forget(name)
   @records.swap_remove(name)
+  for _, edit round in @pending {
+    if round.predictions.has(name) { round.retired.add(name) }
+  }
 }
 
 // Returns what was recorded for a round, or none if it isn't open.

@@ -1,6 +1,6 @@
 // Whether a retired member is forgotten, and nothing else is.
 import json
-import ../helpers { level_rows, member_names, next_bounds, offer, play, weight }
+import ../helpers { after_four_rounds, level_rows, member_names, next_bounds, offer, play, weight }
 import ../panel { Forecast, Panel, Report, Tally }
 
 const trio: List<(Text, F64)> = [("a", 97.0), ("b", 103.0), ("c", 103.0)]
@@ -109,4 +109,46 @@ test "a panel whose members are all retired keeps its totals, is saved, and carr
   expect panel.report() == Report { ..before, members: [] }
   expect play(edit panel, [("c", 10.0), ("a", 20.0)], 15.0) == 15.0
   expect member_names(panel) == ["c", "a"]
+}
+
+test "a round that was open is scored against its recorded blend, and brings nobody back" {
+  var panel = after_two_rounds()
+  forecast = offer(edit panel, trio)
+  panel.retire("b")
+  if each(false, true) { panel = json.decode<Panel>(json.encode(panel)) }
+  expect panel.recorded(3)?.predictions == Map.of_pairs(trio)
+  expect panel.recorded(3)?.blend == forecast.blend
+  panel.score(3, 100.0)
+  expect member_names(panel) == ["a", "c"] and panel.tally("b").rounds == 0
+  expect_member(panel, each("a", "c"), 0.5, Tally { rounds: 3, loss: 27.0, blend_loss: 3.0 })
+}
+
+test "a name that's used again isn't charged for its old open round, whichever is scored first" {
+  var panel = after_two_rounds()
+  _ = offer(edit panel, [("a", 97.0), ("b", 1e6), ("c", 103.0)])
+  panel.retire("b")
+  _ = offer(edit panel, trio)
+  for round in each([3, 4], [4, 3]) { panel.score(round, 100.0) }
+  expect member_names(panel) == ["a", "c", "b"]
+  expect_member(panel, "b", 1.0 / 3.0, Tally { rounds: 1, loss: 9.0, blend_loss: 0.0 })
+}
+
+test "a round whose predictors were all retired is still counted, judged and remembered" {
+  var panel = after_four_rounds([20, 50, 80])
+  _ = offer(edit panel, [("a", 200.0)])
+  var twin = copy panel
+  panel.retire("a")
+  panel.score(5, 250.0)
+  twin.score(5, 250.0)
+  expect panel.report() == Report { ..twin.report(), members: [] }
+  expect next_bounds(panel, [("z", 0.0)]) == next_bounds(twin, [("z", 0.0)])
+  expect json.decode<Panel>(json.encode(panel)) == panel
+}
+
+test "a newcomer that was on trial beside only a retired member starts as one beside none does" {
+  var panel = after_two_rounds()
+  _ = offer(edit panel, [("b", 101.0), ("n", 110.0)])
+  panel.retire("b")
+  panel.score(3, 100.0)
+  expect_member(panel, "n", 1.0 / 3.0, Tally { rounds: 1, loss: 100.0, blend_loss: 1.0 })
 }

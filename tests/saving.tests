@@ -310,3 +310,17 @@ test "a copy whose total loss is only just accounted for can still be saved afte
   for member in panel.report().members { panel.retire(member.name) }
   expect json.decode<Panel>(json.encode(panel)) == panel
 }
+
+test "a member is retired from a round that an older release opened" {
+  var panel = json.decode<Panel>(first_release)
+  panel.retire("b")
+  panel.score(2, 4.0)
+  expect panel.tally("a").rounds == 2 and panel.tally("b").rounds == 0
+}
+
+test "a copy is refused if a round's retired predictor had no prediction in it" {
+  var panel = json.decode<Panel>(first_release)
+  panel.retire("b")
+  damaged = json.encode(panel).replace(`"retired":["b"]`, `"retired":["c"]`)
+  expect json.decode<Panel>(damaged) fails json.Error { .. }
+}
