@@ -64,6 +64,11 @@ fn Plain.score(edit self, number: Int, truth: F64) {
   @scored.push(Scored { round, truth })
 }
 
+fn Plain.retire(edit self, name: Str) {
+  @members.swap_remove(name)
+  for _, edit round in @pending { round.names.retain(other => other != name) }
+}
+
 fn Plain.level_rows(self) -> List<(Int, Int, Int, F64, F64)> {
   var excesses = Map<Int, List<F64>>()
   for past in @scored {
@@ -107,6 +112,7 @@ test "bounds and their report agree with plain rules, and change nothing else" (
   seed: u64,
   loss: Loss,
   is_mostly_odd: Bool,
+  has_retirements: Bool,
 ) {
   var rng = random.new(seed), panel = Panel.new(loss), twin = Panel.new(loss), plain = Plain {}
   odd_share = if is_mostly_odd { 0.8 } else { 0.02 }
@@ -124,6 +130,12 @@ test "bounds and their report agree with plain rules, and change nothing else" (
       plain.open(forecast.round, predictions.keys(), forecast.blend)
       expect pairs(forecast.bounds) == plain.pending[forecast.round].bounds
       expect forecast.bounds.map(bound => bound.value).is_sorted()
+    }
+
+    if has_retirements and rng.chance(0.1) and rng.choice(plain.members.keys()) is some(name) {
+      panel.retire(name)
+      twin.retire(name)
+      plain.retire(name)
     }
 
     if rng.chance(0.02) {

@@ -2,14 +2,14 @@
 import json
 import random
 import ../helpers { offer, play, weight }
-import ../panel { Horizon, Loss, Panel, Tally }
+import ../panel { Horizon, Loss, Member, Panel, Tally }
 
 // With few names and few values, steps often overlap and tie. The last two values are refused.
 type Name = ann | bo | cy | di
 type Pick = Int where 0 <= it <= 11
 const values = [0.0, 1.0, 2.0, 0.1, -7.5, 1e9, 1e100, -1e100, 1e-160, 5e-324, 2e100, F64.nan()]
 
-type Step = open(List<(Name, Pick)>) | score(Pick, Pick) | discard(Pick)
+type Step = open(List<(Name, Pick)>) | score(Pick, Pick) | discard(Pick) | retire(Name)
 data Opened { predictions: Map<Text, F64>, blend: F64, is_open: Bool = true, truth: F64? = none }
 
 fn is_refused(value: F64) -> Bool { value.is_nan() or value.abs() > 1e100 }
@@ -75,15 +75,26 @@ test "any calls agree with a plain history" (loss: Loss, horizon: Horizon, steps
           expect panel == before
         }
       }
+      :retire(who) => if scored.any(round => round.predictions.has(who.name)) {
+        panel.retire(who.name)
+        strike_out(edit history, who.name)
+        strike_out(edit scored, who.name)
+        expect_others_alike(before, panel)
+        whole *= panel.report().members.sum(member => weight(before, member.name))
+      } else {
+        expect panel.retire(who.name) fails :not_a_member(_)
+        expect panel == before
+      }
     }
 
     expect json.decode<Panel>(json.encode(panel)) == panel
     report = panel.report()
     expect report.rounds_scored == scored.size
     expect panel.open_rounds().size == history.count(round => round.is_open)
-    expect scored.is_empty() or report.members.sum(member => member.weight).is_near(1.0, 1e-12)
+    expect scored.all(round => round.predictions.is_empty())
+      or report.members.sum(member => member.weight).is_near(1.0, 1e-12)
     for member in report.members { expect member.tally == tally_of(member.name, scored, loss) }
-    expect_weights_are_shares(panel)
+    expect_weights_are_shares(panel, report.members)
 
     var first_scored = Set<Text>()
     for round in scored { first_scored.extend(round.predictions.keys()) }
@@ -92,6 +103,16 @@ test "any calls agree with a plain history" (loss: Loss, horizon: Horizon, steps
       expect panel.tally(name.name) == tally_of(name.name, scored, loss)
     }
   }
+}
+
+fn strike_out(edit rounds: List<Opened>, name: Str) {
+  for edit round in rounds { round.predictions.retain((other, _) => other != name) }
+}
+
+// After a retirement, a member's weight is the share that it had of a round of those who remain.
+fn expect_others_alike(before: Panel, after: Panel) {
+  expect after.report().blend_loss == before.report().blend_loss
+  expect_weights_are_shares(before, after.report().members)
 }
 
 // Each newcomer adds to the whole, so every abstainer's part of it shrinks by one factor. Beside no
@@ -103,15 +124,22 @@ fn expect_abstainers_uncharged(
   edit whole: F64,
 ) {
   members = before.report().members
-  grown = if members.any(member => predictions.has(member.name)) {
-    whole / members.sum(member => weight(after, member.name))
+  if predictions.is_empty() {
+    expect after.report().members == members
+    return
+  }
+
+  // Once a leader is retired, `whole` can be too small for a float, so nothing is divided by it.
+  (factor, grown) = if members.any(member => predictions.has(member.name)) {
+    kept = members.sum(member => weight(after, member.name))
+    (kept, whole / kept)
   } else {
-    whole + F64(predictions.size)
+    (whole / (whole + F64(predictions.size)), whole + F64(predictions.size))
   }
 
   for member in members {
     if predictions.has(member.name) { continue }
-    expected = member.weight * whole / grown
+    expected = member.weight * factor
     expect weight(after, member.name).is_near(expected, 1e-9 * expected + 1e-300)
   }
 
@@ -119,8 +147,7 @@ fn expect_abstainers_uncharged(
 }
 
 // A member's weight in the report is its share of a round in which everyone predicts.
-fn expect_weights_are_shares(panel: Panel) {
-  members = panel.report().members
+fn expect_weights_are_shares(panel: Panel, members: [Member]) {
   for member in members {
     var trial = copy panel
     offers = members.map(other => (other.name, if other.name == member.name { 1.0 } else { 0.0 }))
@@ -162,6 +189,12 @@ fn Plain.play(edit self, offers: [(Text, F64)], truth: F64, loss: Loss) -> F64 {
   }
 
   blend
+}
+
+fn Plain.retire(edit self, name: Str) {
+  @logs.swap_remove(name)
+  @pasts.swap_remove(name)
+  @records.swap_remove(name)
 }
 
 // Returns the logarithm of these members' largest weight, and their total in units of that weight.
@@ -248,6 +281,7 @@ test "the blends agree with plain arithmetic" {
   loss = each(Loss.all)
   horizon = each(1, 10, 100, 5000)
   truth_spread = each(0.0, 10.0)
+  has_retirements = each(false, true)
   var rng = random.new(each(1, 2, 3))
   var panel = Panel.new(loss, horizon), plain = Plain { horizon: F64(horizon) }
   for round in 0..300 {
@@ -261,5 +295,10 @@ test "the blends agree with plain arithmetic" {
 
     if offers.is_empty() { continue }
     expect play(edit panel, offers, truth).is_near(plain.play(offers, truth, loss), 1e-6)
+    if has_retirements and round % 25 == 24 {
+      (name, _) = offers[rng.below(offers.size)]
+      panel.retire(name)
+      plain.retire(name)
+    }
   }
 }

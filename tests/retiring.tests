@@ -1,7 +1,8 @@
 // Whether a retired member is forgotten, and nothing else is.
 import json
+import random
 import ../helpers { after_four_rounds, level_rows, member_names, next_bounds, offer, play, weight }
-import ../panel { Forecast, Panel, Report, Tally }
+import ../panel { Forecast, Loss, Panel, Report, Tally }
 
 const trio: List<(Text, F64)> = [("a", 97.0), ("b", 103.0), ("c", 103.0)]
 
@@ -151,4 +152,49 @@ test "a newcomer that was on trial beside only a retired member starts as one be
   panel.retire("b")
   panel.score(3, 100.0)
   expect_member(panel, "n", 1.0 / 3.0, Tally { rounds: 1, loss: 100.0, blend_loss: 1.0 })
+}
+
+test "a retired leader's late round leaves all the weight to one that was far behind" {
+  var panel = Panel.new(:absolute, horizon: 1)
+  _ = play(edit panel, [("c", 1.0), ("b", 0.0)], 0.0)
+  _ = offer(edit panel, [("b", 0.0)])
+  panel.retire("b")
+  panel.score(2, 0.0)
+  expect weight(panel, "c") == 1.0
+}
+
+// The twin retires nobody. It's given a new name for each rebuilt predictor, and never sees a
+// prediction whose member will be retired before its round is scored.
+test "weights go on exactly as if the retired had stopped, and new names had taken their place" (
+  seed: u64,
+  loss: Loss,
+) {
+  var rng = random.new(seed), panel = Panel.new(loss), twin = Panel.new(loss)
+  var aliases = Map<Text, Text>.of(["a", "b", "c", "d"], name => (copy name, copy name))
+  for _ in 0..60 {
+    offers =
+      aliases.keys().filter(_ => rng.chance(0.7)).map(name => (copy name, rng.normal().powi(5)))
+    _ = panel.open(Map.of_pairs(offers))
+    leaving = member_names(panel).filter(_ => rng.chance(0.05))
+    for name in leaving {
+      panel.retire(name)
+      aliases[name].add("'")
+    }
+
+    staying = offers.filter(((name, _)) => not leaving.has(name))
+    _ = twin.open(Map.of(staying, ((name, value)) => (copy aliases[name], value)))
+    for round in panel.open_rounds() { panel.score(round, 0.0) }
+    for round in twin.open_rounds() { twin.score(round, 0.0) }
+
+    members = panel.report().members
+    for member in members {
+      var trial = copy twin
+      probe = members.map(other => {
+        (copy aliases[other.name], if other.name == member.name { 1.0 } else { 0.0 })
+      })
+
+      expect offer(edit trial, probe).blend == member.weight
+      expect twin.tally(aliases[member.name]).loss == member.tally.loss
+    }
+  }
 }

@@ -153,7 +153,7 @@ fn with_numbers(saved: Str, edits: [(Int, Text)]) -> Text {
   damaged
 }
 
-// Plays rounds with large and small losses, and saves the panel after each.
+// Plays rounds with large and small losses and then retires everyone, with a save after each.
 fn expect_to_work(take panel: Panel) {
   var restored = panel
   for round in restored.open_rounds() { restored.score(round, 1e100) }
@@ -166,6 +166,11 @@ fn expect_to_work(take panel: Panel) {
     blend = play(edit restored, [("a", 1.0), ("b", truth / 2.0), ("c", 2.0)], truth)
     expect min(truth / 2.0, 1.0) <= blend <= max(truth / 2.0, 2.0)
     expect restored.report().members.sum(member => member.weight).is_near(1.0, 1e-12)
+    expect json.decode<Panel>(json.encode(restored)) == restored
+  }
+
+  for member in restored.report().members {
+    restored.retire(member.name)
     expect json.decode<Panel>(json.encode(restored)) == restored
   }
 }
