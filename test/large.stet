@@ -33,6 +33,35 @@ fn run(members: Int, batches: Int, backlog: Int, levels: [Int] = []) {
   Console.print("{sizes}, {backlog} open at once: {took}")
 }
 
+// Retires some members while `backlog` rounds are open, and then scores those.
+fn retire_some(members: Int, backlog: Int, leaving: Int) {
+  var forecasters = Panel.new(), rng = random.new(1)
+  for _ in 0..=backlog { _ = forecasters.open(offers(members, edit rng)) }
+  forecasters.score(1, 0.0)
+  started = Clock.monotonic()
+  for member in 0..leaving { forecasters.retire("m{member}") }
+  took = Clock.monotonic() - started
+
+  forecasters = json.decode<Panel>(json.encode(forecasters))
+  for round in forecasters.open_rounds() { forecasters.score(round, 0.0) }
+  if forecasters.report().members.size != members - leaving { panic("a retired member came back") }
+  Console.print("retiring {leaving} of {members} members, {backlog} open at once: {took}")
+}
+
+// Tries out predictors one after another, and drops each. That shouldn't make a panel grow.
+fn try_out(predictors: Int) {
+  var forecasters = Panel.new()
+  for round in 1..=predictors {
+    _ = forecasters.open(Map<Text, F64>.of_pairs([("kept", 1.0), ("trial {round}", 2.0)]))
+    forecasters.score(round, 0.0)
+    forecasters.retire("trial {round}")
+  }
+
+  saved = json.encode(forecasters)
+  if saved.contains("trial") { panic("a retired name was kept") }
+  Console.print("{predictors} predictors tried and retired: {saved.size} bytes saved")
+}
+
 fn main() {
   run(members: 10, batches: 1_000_000, backlog: 1)
   run(members: 200_000, batches: 5, backlog: 1)
@@ -42,4 +71,8 @@ fn main() {
   run(members: 10, batches: 200_000, backlog: 1, levels: [10, 50, 90])
   run(members: 20_000, batches: 110, backlog: 1, levels: every_level)
   run(members: 5, batches: 2, backlog: 20_000, levels: every_level)
+
+  retire_some(members: 200_000, backlog: 1, leaving: 100)
+  retire_some(members: 5, backlog: 200_000, leaving: 5)
+  try_out(predictors: 200_000)
 }
