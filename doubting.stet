@@ -71,6 +71,15 @@ pub fn review(
   doubted_losses(showings, loss)
 }
 
+pub fn forget(edit records: Map<Text, Record>, name: Str) {
+  claim not records.has(name)
+  claim every other: Text {
+    other == name or identical(records.get(other), (old records).get(other))
+  }
+
+  records.swap_remove(name)
+}
+
 // A member of a round that's being scored. It leads if nobody in the round has more weight.
 data Showing { loss: F64, usual: F64, is_leading: Bool }
 

@@ -66,6 +66,28 @@ internal spec fn Round.charges(self, name: Text) -> Bool {
   @predictions.has(name) and not @retired.has(name)
 }
 
+internal spec fn Round.is_recorded_like(self, other: Round) -> Bool {
+  identical(@predictions, other.predictions)
+    and identical(@blend, other.blend)
+    and identical(@bounds, other.bounds)
+    and identical(@lineup, other.lineup)
+}
+
+// Returns the same round, except that it won't charge this one predictor.
+fn Round.leaving_out(take self, name: Str) -> Round {
+  claim result.is_recorded_like(old self)
+  claim every other: Text {
+    result.charges(other) == ((old self).charges(other) and other != name)
+  }
+
+  if @predictions.has(name) { @retired.add(name) }
+  self
+}
+
+spec fn Round.leaves_out(self, name: Str, earlier: Round) -> Bool {
+  earlier.leaving_out(name) returns _ and identical(self, earlier.leaving_out(name))
+}
+
 // How the blend has fared, in all and against each member. The members are in the order that they
 // joined. The levels are those that have had a bound scored, lowest first.
 pub data Report {
@@ -298,6 +320,7 @@ pub fn Panel.open(edit self, take predictions: Map<Text, F64>) -> Forecast? fail
       and identical(recorded.predictions, offered)
       and identical(recorded.blend, forecast.blend)
       and identical(recorded.bounds, forecast.bounds)
+      and identical(recorded.retired, Set<Text>())
   }
 
   claim if succeeds and result is some(forecast) {
@@ -425,6 +448,10 @@ pub fn Panel.score(edit self, round: Int, truth: F64) fails Refusal {
 }
 
 fn without(take predictions: Map<Text, F64>, names: Set<Text>) -> Map<Text, F64> {
+  claim every name: Text {
+    identical(result.get(name), if names.has(name) { none } else { (old predictions).get(name) })
+  }
+
   if names.is_empty() { predictions } else { predictions.filter((name, _) => not names.has(name)) }
 }
 
@@ -543,14 +570,69 @@ fn Panel.close(edit self, round: Int) -> Round {
 // Forgets a member's weight, tally and record. Rounds that are open keep its predictions, but will
 // be scored without it. If its name is offered again, it's a newcomer.
 pub fn Panel.retire(edit self, name: Str) fails Refusal {
+  spec before = old self
+
+  claim fails == (before.tally(name).rounds == 0)
+  claim if fails { identical(self, before) }
+  claim if fails { fails :not_a_member(named) and named == name }
+  claim if succeeds {
+    not (@tallies.has(name) or @weights.logs.has(name) or @records.has(name))
+  }
+
+  // The other members keep their order, tallies, weights and records.
+  claim identical(@tallies.keys(), before.tallies.keys().filter(other => other != name))
+  claim every other: Text {
+    if other != name {
+      identical(@tally(other), before.tally(other))
+        and identical(@weights.logs.get(other), before.weights.logs.get(other))
+        and identical(@records.get(other), before.records.get(other))
+    }
+  }
+
+  // The panel's own history stays as it is.
+  claim @has_totals(before.loss, before.rounds_scored, before.blend_loss)
+  claim @rounds_opened == before.rounds_opened and identical(@planner, before.planner)
+  claim @weights.is_tuned_like(before.weights)
+
+  claim every round: Int {
+    if succeeds and before.recorded(round) is some(earlier) {
+      @recorded(round) is some(later) and later.leaves_out(name, earlier)
+    } else {
+      identical(@recorded(round), before.recorded(round))
+    }
+  }
+
   tally = @tallies.get(name) else fail Refusal.not_a_member(name)
   @retired_totals.add(tally, @rounds_scored, @blend_loss)
-  @tallies.retain((other, _) => other != name)  // The report goes by their order.
+  forget_tally(edit @tallies, name)
   @weights.forget(name)
-  @records.swap_remove(name)
+  doubting.forget(edit @records, name)
   for _, edit round in @pending {
-    if round.predictions.has(name) { round.retired.add(name) }
+    invariant every number: Int {
+      if before.recorded(number) is some(earlier) and not _rest.has(number) {
+        @pending.get(number) is some(later) and later.leaves_out(name, earlier)
+      } else {
+        identical(@pending.get(number), before.recorded(number))
+      }
+    }
+
+    round = round.leaving_out(name)
   }
+}
+
+// The other tallies keep their order, since the report goes by it.
+fn forget_tally(edit tallies: Map<Text, Tally>, name: Str) {
+  claim identical(tallies.keys(), (old tallies).keys().filter(other => other != name))
+  claim not tallies.has(name)
+  claim every other: Text {
+    other == name or identical(tallies.get(other), (old tallies).get(other))
+  }
+
+  claim tallies.values().sum(tally => tally.rounds)
+      + ((old tallies).get(name) else no_rounds).rounds
+    == (old tallies).values().sum(tally => tally.rounds)
+
+  tallies.retain((other, _) => other != name)
 }
 
 // Returns what was recorded for a round, or none if it isn't open.
@@ -630,8 +712,11 @@ internal spec fn Panel.blends_like(self, other: Panel) -> Bool {
     and identical(@weights, other.weights)
     and identical(@tallies, other.tallies)
     and identical(@records, other.records)
-    and every round: Int {
-      identical(@recorded(round)?.predictions, other.recorded(round)?.predictions)
-        and identical(@recorded(round)?.blend, other.recorded(round)?.blend)
-    }
+    and every round: Int { @has_round_like(other, round) }
+}
+
+internal spec fn Panel.has_round_like(self, other: Panel, round: Int) -> Bool {
+  identical(@recorded(round)?.predictions, other.recorded(round)?.predictions)
+    and identical(@recorded(round)?.blend, other.recorded(round)?.blend)
+    and identical(@recorded(round)?.retired, other.recorded(round)?.retired)
 }

@@ -3,7 +3,12 @@ import ./blending { is_usable }
 import ./panel { Horizon, Level, Loss, Panel, Scale }
 import ./weighting { shares_ignore_others }
 
-pub type Call = open(Map<Text, F64>) | score(Int, F64) | discard(Int) | set_levels(List<Int>, Scale)
+pub type Call =
+  | open(Map<Text, F64>)
+  | score(Int, F64)
+  | discard(Int)
+  | set_levels(List<Int>, Scale)
+  | retire(Text)
 
 // Once a round is scored, scoring it again is refused, whatever calls come between.
 pub fn is_scored_twice(edit panel: Panel, round: Int, truths: (F64, F64), calls: [Call]) -> Bool {
@@ -25,7 +30,9 @@ pub fn keep_open(edit panel: Panel, round: Int, calls: [Call]) {
   require panel.recorded(round) is not none
   require calls.all(call => not closes(call, round))
 
-  claim identical(panel.recorded(round), (old panel).recorded(round))
+  claim panel.recorded(round) is some(later)
+    and (old panel).recorded(round) is some(earlier)
+    and later.is_recorded_like(earlier)
 
   for call in calls { make(edit panel, call) }
 }
@@ -54,7 +61,7 @@ pub fn are_blended_alike(
 }
 
 // Newcomers make no difference to the blend or the bounds of a round that has a member. A member is
-// a predictor that has had a round scored.
+// a predictor that has a tally.
 pub fn are_newcomers_ignored(panel: Panel, predictions: Map<Text, F64>) -> Bool {
   require predictions.any((name, _) => panel.tally(name).rounds > 0)
 
@@ -77,6 +84,59 @@ pub fn are_newcomers_ignored(panel: Panel, predictions: Map<Text, F64>) -> Bool 
   beside.blend == alone.blend and beside.bounds == alone.bounds
 }
 
+// A round without a retired member gets exactly the blend and the bounds that it would have got if
+// that member hadn't been retired.
+pub fn is_retirement_ignored(panel: Panel, name: Text, predictions: Map<Text, F64>) -> Bool {
+  require not predictions.has(name)
+
+  claim if succeeds { result }
+
+  var whole = copy panel, reduced = copy panel
+  reduced.retire(name)
+  spec before = whole.stored_weights()
+  spec after = reduced.stored_weights()
+  prove every other in predictions.keys() {
+    identical(before.logs.get(other), after.logs.get(other))
+  }
+
+  proof filter_same(
+    predictions.keys(),
+    other => before.logs.has(other),
+    other => after.logs.has(other),
+  )
+  proof shares_ignore_others(before, after, before.counted(predictions))
+  whole.open(predictions) == reduced.open(predictions)
+}
+
+// A retired member stays out of the report until a round that offers its name again is scored,
+// whatever becomes of the rounds that were open.
+pub fn is_back_unasked(edit panel: Panel, name: Text, calls: [Call]) -> Bool {
+  claim not result
+
+  panel.retire(name) catch _ { return false }
+  retired_after = panel.rounds_opened
+  for call in calls {
+    invariant panel.tally(name).rounds == 0 and retired_after <= panel.rounds_opened
+    invariant every round: Int {
+      if round <= retired_after and panel.recorded(round) is some(recorded) {
+        not recorded.charges(name)
+      }
+    }
+
+    if call is :score(round, truth)
+        and is_usable(truth)
+        and round > retired_after
+        and panel.recorded(round) is some(recorded)
+        and recorded.predictions.has(name) {
+      return false
+    }
+
+    make(edit panel, call)
+  }
+
+  panel.report().members.any(member => member.name == name)
+}
+
 // Levels make no difference to any blend, weight or member's tally. A twin that gets every call
 // apart from those that set levels stays like the panel.
 pub fn leave_out_levels(edit panel: Panel, edit twin: Panel, calls: [Call]) {
@@ -90,6 +150,7 @@ pub fn leave_out_levels(edit panel: Panel, edit twin: Panel, calls: [Call]) {
     match call {
       :open(predictions) => open_both(edit panel, edit twin, predictions)
       :score(round, truth) => score_both(edit panel, edit twin, round, truth)
+      :retire(name) => retire_both(edit panel, edit twin, name)
       :discard(_) => {
         make(edit panel, call)
         make(edit twin, call)
@@ -118,26 +179,52 @@ fn score_both(edit panel: Panel, edit twin: Panel, round: Int, truth: F64) {
   prove identical(panel.stored_weights(), twin.stored_weights())
 }
 
+fn retire_both(edit panel: Panel, edit twin: Panel, name: Text) {
+  proved require panel.blends_like(twin)
+
+  claim panel.blends_like(twin)
+
+  make(edit panel, :retire(name))
+  make(edit twin, :retire(name))
+  prove identical(panel.stored_weights(), twin.stored_weights())
+  prove every round: Int { panel.has_round_like(twin, round) }
+}
+
 // After any calls on a new panel, its report agrees with books that were kept beside it, both in
-// all and for any one name. The books use none of the package's arithmetic.
+// all and for any one name. The books use none of the package's arithmetic. When the name is
+// retired they start again, with the rounds that are opened from then on.
 pub fn is_reported_right(loss: Loss, horizon: Horizon, calls: [Call], name: Text) -> Bool {
   claim result
 
   var panel = Panel.new(loss, horizon)
   var all_rounds = 0, all_blend_loss = 0.0
   var rounds = 0, own_loss = 0.0, blend_loss = 0.0
+  var retired_after = 0
   for call in calls {
     invariant panel.has_totals(loss, all_rounds, all_blend_loss)
     invariant panel.tally(name).rounds == rounds
     invariant identical(panel.tally(name).loss, own_loss)
     invariant identical(panel.tally(name).blend_loss, blend_loss)
+    invariant retired_after <= panel.rounds_opened
+    invariant every round: Int {
+      if panel.recorded(round) is some(recorded) {
+        recorded.charges(name) == (round > retired_after and recorded.predictions.has(name))
+      }
+    }
+
+    if call is :retire(leaving) and leaving == name and rounds > 0 {
+      rounds = 0
+      own_loss = 0.0
+      blend_loss = 0.0
+      retired_after = panel.rounds_opened
+    }
 
     if call is :score(round, truth)
         and is_usable(truth)
         and panel.recorded(round) is some(recorded) {
       all_rounds += 1
       all_blend_loss += cost(loss, recorded.blend - truth)
-      if recorded.predictions.get(name) is some(value) {
+      if round > retired_after and recorded.predictions.get(name) is some(value) {
         rounds += 1
         own_loss += cost(loss, value - truth)
         blend_loss += cost(loss, recorded.blend - truth)
@@ -200,7 +287,7 @@ fn cost(loss: Loss, miss: F64) -> F64 {
 
 fn closes(call: Call, round: Int) -> Bool {
   match call {
-    :open(_) | :set_levels(_, _) => false
+    :open(_) | :set_levels(_, _) | :retire(_) => false
     :score(other, _) | :discard(other) => other == round
   }
 }
@@ -212,5 +299,6 @@ fn make(edit panel: Panel, call: Call) {
     :score(round, truth) => panel.score(round, truth) catch _ {}
     :discard(round) => panel.discard(round) catch _ {}
     :set_levels(levels, scale) => panel.set_levels(levels, scale) catch _ {}
+    :retire(name) => panel.retire(name) catch _ {}
   }
 }

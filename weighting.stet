@@ -95,7 +95,16 @@ pub fn Weights.admit(edit self, newcomers: Map<Text, F64>, members: [Text], loss
 }
 
 // Drops a member's weight. The others aren't scaled up, since rounding would change their blends.
-pub fn Weights.forget(edit self, name: Str) { @logs.swap_remove(name) }
+pub fn Weights.forget(edit self, name: Str) {
+  claim not @logs.has(name) and @is_tuned_like(old self)
+  claim every other: Text {
+    other == name or identical(@logs.get(other), (old @logs).get(other))
+  }
+
+  @logs.swap_remove(name)
+}
+
+pub spec fn Weights.is_tuned_like(self, other: Weights) -> Bool { identical(@tuner, other.tuner) }
 
 fn relearned(edit tuner: Tuner, logs: [F64], losses: [F64]) -> List<F64> {
   require logs.size == losses.size, losses.size > 0
