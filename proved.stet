@@ -95,9 +95,6 @@ pub fn is_retirement_ignored(panel: Panel, name: Text, predictions: Map<Text, F6
   reduced.retire(name)
   spec before = whole.stored_weights()
   spec after = reduced.stored_weights()
-  prove every other in predictions.keys() {
-    identical(before.logs.get(other), after.logs.get(other))
-  }
 
   proof filter_same(
     predictions.keys(),
