@@ -1,5 +1,5 @@
 # panel
-A Stet package that blends several forecasts into one. Give it each predictor's number, use the blend, and report the truth when you learn it. Weight shifts toward whoever has been right lately. Predictors may skip rounds or join at any time, and there's no learning rate to choose. It also gives bounds to plan by, such as the number that the truth will stay at or under 90% of the time.
+A Stet package that blends several forecasts into one. Give it each predictor's number, use the blend, and report the truth when you learn it. Weight shifts toward whoever has been right lately. Predictors may skip rounds, join or be retired at any time, and there's no learning rate to choose. It also gives bounds to plan by, such as the number that the truth will stay at or under 90% of the time.
 
 Add it with `stet add DIR forecast/panel`, where DIR is this folder.
 
@@ -29,15 +29,18 @@ demo/main.stet is a longer example, with abstentions, a newcomer and a leader th
 | `open(predictions)` | Records a round, and returns its number, its blend and its bounds, or none if there are no predictions. A name that's left out abstains, and a new name is on trial. |
 | `score(round, truth)` | Closes the round, charges those who predicted in it, moves their weights, and judges its bounds. Open rounds may be scored in any order. |
 | `discard(round)` | Closes a round whose truth will never come. A round is kept until it's scored or discarded. |
+| `retire(name)` | Forgets a member's weight, tally and record of recent misses. It leaves the report, and the others' weights grow to make a whole again. If the name is offered again, it's a newcomer. |
 | `report()` | Gives the rounds scored, the blend's total loss, each member's weight and tally, and each level's tally. |
 | `tally(name)` | Gives a member's loss and the blend's, over the rounds that it predicted in. `regret()` is negative if the blend did better. |
 | `open_rounds()`, `recorded(round)` | List the open rounds, and give one's predictions, blend and bounds. |
 
-A call fails with a `Refusal` if its round isn't open, or if a number isn't usable: NaN, or beyond ±1e100, where sums of squared losses could overflow. `set_levels` fails if a level is repeated or out of range. `open` also fails if the round numbers have run out, which only a damaged saved copy can bring about. `open` and `score` take time roughly in proportion to the round's predictions, 3 to 4 µs together for ten, and 2 to 3 µs more with a few levels.
+A call fails with a `Refusal` if its round isn't open, or if a number isn't usable: NaN, or beyond ±1e100, where sums of squared losses could overflow. `set_levels` fails if a level is repeated or out of range, and `retire` if the name isn't a member. `open` also fails if the round numbers have run out, which only a damaged saved copy can bring about. `open` and `score` take time roughly in proportion to the round's predictions, 3 to 4 µs together for ten, and 2 to 3 µs more with a few levels. `retire` takes time in proportion to the members and the open rounds.
+
+Retiring leaves the panel's own history as it is: the rounds scored, the blend's total loss, the learning rate, the levels and the remembered rounds. A round that's open keeps what it recorded, and scoring it neither charges the retired member nor brings it back.
 
 `json.encode(demand)` saves a panel with its open rounds, levels and remembered rounds, and `json.decode<Panel>(saved)` restores it. Save before you hand out a round's number, since an older copy would use that number again.
 
-A copy is refused if a field is missing or out of range, or if it contradicts itself: a blend outside its round's predictions, more rounds scored than were closed, a tally that's negative or more than the panel's totals, more rounds scored than the tallies add up to, a total loss for the blend that's more than theirs add up to (by over 9e-16 of it for each round, which allows for rounding), a member that lacks a weight or a tally, levels that are repeated or out of order, a round's bounds out of order, a level that held more often than it was scored or was scored in more rounds than the panel, more rounds remembered than 100 or than were scored, or a lineup that doesn't fit its round. Copies from earlier releases are restored, so the fields that they lack (`records`, `settled_gap`, `quiet_rounds_left`, `planner`, and a round's `bounds` and `lineup`) may be missing. A copy from before bounds has no levels and nothing remembered, and its open rounds are scored but not remembered. There's no checksum, so damage that leaves a possible value, such as a changed weight, isn't noticed.
+A copy is refused if a field is missing or out of range, or if it contradicts itself: a blend outside its round's predictions, more rounds scored than were closed, a tally that's negative or more than the panel's totals, more rounds scored than the tallies add up to, a total loss for the blend that's more than theirs add up to (by over 9e-16 of it for each round, which allows for rounding), a member that lacks a weight or a tally, levels that are repeated or out of order, a round's bounds out of order, a level that held more often than it was scored or was scored in more rounds than the panel, more rounds remembered than 100 or than were scored, or a lineup or a retired name that doesn't fit its round. For those sums, the retired members count as one tally with no name. Copies from earlier releases are restored, so the fields that they lack (`records`, `settled_gap`, `quiet_rounds_left`, `planner`, `retired_totals`, and a round's `bounds`, `lineup` and `retired`) may be missing. A copy from before bounds has no levels and nothing remembered, and its open rounds are scored but not remembered. There's no checksum, so damage that leaves a possible value, such as a changed weight, isn't noticed.
 
 ## Bounds to plan by
 A blend is too low about half the time. To have enough stock on nine days in ten, order by the bound at level 90:
@@ -91,7 +94,9 @@ The panel mostly remembers the last few rounds, so it can't protect you from eve
 - Scoring a round leaves an abstainer's tally and stored weight exactly as they were. Those who sat it out are blended with each other just as they would have been, even if newcomers joined in it.
 - An open round can be scored with any usable truth. After that, scoring it again is refused, whatever calls come between.
 - A round records the predictions that were offered and the blend and bounds that were returned, and no call alters them while it's open. `open_rounds()` lists exactly the open ones, oldest first.
-- After any calls on a new panel, the report has the right count of scored rounds and the right total loss for the blend. It lists each predictor that has had a round scored, once, and nobody else. Each one's tally adds up the squared or absolute misses of its recorded predictions, and of the recorded blends, over just its own rounds. The sums are in floating point, in the order of scoring.
+- After any calls on a new panel, the report has the right count of scored rounds and the right total loss for the blend. It lists each predictor that has had a round scored, once, and nobody else. Each one's tally adds up the squared or absolute misses of its recorded predictions, and of the recorded blends, over just its own rounds. The sums are in floating point, in the order of scoring. For a name that has been retired, only the rounds opened since then count.
+- Retiring is refused exactly when the name isn't a member, and the refusal gives that name. Otherwise the member's weight, tally and record are gone, and it stays out of the report until a round that offers its name again is scored. Scoring a round from before changes neither that name's tally nor its stored weight.
+- Retiring changes no other member's tally or stored weight, nor the rounds scored, the blend's total loss, the learning rate, the levels and their tallies, or the remembered rounds. If the next round is without the retired name, it gets exactly the blend and the bounds that it would have.
 - Setting levels is refused exactly when one is repeated or out of range. Otherwise those levels are read back, lowest first.
 - Within a round, a higher level never has a lower bound.
 - After any calls on a new panel, the report lists just the levels that have had a bound scored, lowest first. Each one's tally counts each of its scored rounds once, against the bound that was recorded with that round.
@@ -106,5 +111,6 @@ The proofs cover calls that return. That every weight, share and total stays a f
 - **How the weights move.** They're compared with a plain model, and tried on simulated data with changing leaders, abstentions, newcomers, wild values, lucky guesses and quiet spells, and with runs of wrong truths while some predictors are stuck. Of two predictors, the one that always missed by over twice as much counts for less, on generated histories. On others, one that missed by ten times as much isn't put ahead of anyone in its round by luck, gains no more on those who are away than a miss of a third of its usual size would, and leads once it has mended. There's no proved bound on regret.
 - **Which levels get a bound, and its value.** They're compared with a plain model, which covers what's remembered, lineups and both scales. How often a bound holds is tried on simulated data: at level 90, it's 88% to 94% of rounds whether or not the best predictor is away, and 88% to 95% for a relative bound on large jobs and on the others.
 - **Scoring a newcomer's trial.** On generated histories, the members go on to exactly the blends that they'd have given without it, and it starts where it should.
-- **The weights in the report,** which are only proved to be from 0 to 1, and the order of its members. The weights are parts of a whole. An abstainer's stays the same, apart from rounding, unless a newcomer joins. Then every abstainer's shrinks by the same factor. With a and b at a half each, scoring a round of a and a newcomer leaves b at a third if the newcomer did as well as a, and near a half if it did far worse.
+- **Weights after a retirement.** On generated histories, the others' weights in the report are the shares that they had among themselves, and they keep their order. Later weights are exactly what they'd be if the retired member had stopped predicting, and if a name that's used again were a new one.
+- **The weights in the report,** which are only proved to be from 0 to 1, and the order of its members. The weights are parts of a whole. An abstainer's stays the same, apart from rounding, unless a member is retired or a newcomer joins. A newcomer shrinks every abstainer's by the same factor. With a and b at a half each, scoring a round of a and a newcomer leaves b at a third if the newcomer did as well as a, and near a half if it did far worse.
 - **Saving.** A restored panel equals the original, and rounding never takes a sound copy's total loss too far above its tallies'. A sample copy, with any one or two of its named numbers replaced by extreme ones, is either refused or carries on without a panic. So does one with bounds, with any one replaced.
