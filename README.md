@@ -88,14 +88,16 @@ The blend aims to do about as well as the best predictor of the moment. If yours
 The panel mostly remembers the last few rounds, so it can't protect you from every wild number. A leader's sudden glitch goes straight into the blend, and one wrong truth can hand the next rounds to a broken predictor that it happens to match. Neither can be told from real news. When the leader abstains, others whose records are alike are weighed mostly by their last round. And an abstainer's weight stands still, so if it was far behind and the rate has since fallen, a worse predictor can pass it while it's away. Leave out predictions and discard truths that you know are impossible.
 
 ## What's proved
+These rules are about the calls in the table above. Saving and restoring is only tested, and a restored copy doesn't know which rounds were scored after it was saved, so it lets you score them again. Nothing is proved about how good the blend is, or about who gains weight in a round.
+
 - The blend lies between the lowest and highest predictions offered. (The mean is held to that range, against rounding. That it's the right mean is only tested.)
 - A round with no predictions gives no answer, and one with usable predictions gives one, unless the round numbers have run out.
-- A round that has a member gets exactly the blend and the bounds that it would without its newcomers.
-- Scoring a round leaves an abstainer's tally and stored weight exactly as they were. Those who sat it out are blended with each other just as they would have been, even if newcomers joined in it.
+- A round that has a member gets exactly the blend and the bounds that it would without its newcomers. That scoring it moves the members' weights as it would without them is only tested.
+- Scoring a round leaves an abstainer's tally and stored weight exactly as they were. (The report shows each stored weight as a part of the whole, which changes as members come and go.) Those who sat it out are blended with each other just as they would have been, even if newcomers joined in it.
 - An open round can be scored with any usable truth. After that, scoring it again is refused, whatever calls come between.
 - A round records the predictions that were offered and the blend and bounds that were returned, and no call alters them while it's open. `open_rounds()` lists exactly the open ones, oldest first.
-- After any calls on a new panel, the report has the right count of scored rounds and the right total loss for the blend. It lists each predictor that has had a round scored, once, and nobody else. Each one's tally adds up the squared or absolute misses of its recorded predictions, and of the recorded blends, over just its own rounds. The sums are in floating point, in the order of scoring. For a name that has been retired, only the rounds opened since then count.
-- Retiring is refused exactly when the name isn't a member, and the refusal gives that name. Otherwise the member's weight, tally and record are gone, and it stays out of the report until a round that offers its name again is scored. Scoring a round from before changes neither that name's tally nor its stored weight.
+- After any calls on a new panel, the report has the right count of scored rounds and the right total loss for the blend. It lists each member once, and nobody else. A member's tally adds up the squared or absolute misses of its recorded predictions, and of the recorded blends, over just its own rounds. If its name was used before, only the rounds opened since it was last retired count. The sums are in floating point, in the order of scoring.
+- Retiring is refused exactly when the name isn't a member, and the refusal gives that name. Otherwise the member's weight, tally and record are gone, and it stays out of the report until its name is offered in a new round and that round is scored. Scoring a round that was open when it was retired changes neither that name's tally nor its stored weight. That a reused name gets the same weights as a new one is only tested.
 - Retiring changes no other member's tally or stored weight, nor the rounds scored, the blend's total loss, the learning rate, the levels and their tallies, or the remembered rounds. If the next round is without the retired name, it gets exactly the blend and the bounds that it would have.
 - Setting levels is refused exactly when one is repeated or out of range. Otherwise those levels are read back, lowest first.
 - Within a round, a higher level never has a lower bound.
@@ -103,14 +105,14 @@ The panel mostly remembers the last few rounds, so it can't protect you from eve
 - Levels change no blend, weight or member's tally, whenever they're set.
 - Regret is the blend's loss less the member's, and is negative exactly when the blend lost less. No loss is negative, and an exact prediction loses nothing.
 - A refused call changes nothing.
-- No run of calls leads to any of the contradictions for which a saved copy is refused, apart from a total loss that's more than the tallies add up to. That one is checked on every save, with a panic.
+- No run of calls leads to a contradiction for which a saved copy is refused, with one exception. A total loss that's more than the tallies add up to is only checked for on every save, with a panic.
 
-The proofs cover calls that return. That every weight, share and total stays a finite number, that no bound is NaN and that a lineup's names are in order is checked on every call, with a panic, and tested on extreme values.
+It isn't proved that a call never panics. Each call checks that weights and totals stay finite, that shares of the weight are from 0 to 1, that no bound is NaN and that a lineup's names are in order, and it panics if they aren't. Tests on extreme values set off none of those checks.
 
 ## What's only tested
 - **How the weights move.** They're compared with a plain model, and tried on simulated data with changing leaders, abstentions, newcomers, wild values, lucky guesses and quiet spells, and with runs of wrong truths while some predictors are stuck. Of two predictors, the one that always missed by over twice as much counts for less, on generated histories. On others, one that missed by ten times as much isn't put ahead of anyone in its round by luck, gains no more on those who are away than a miss of a third of its usual size would, and leads once it has mended. There's no proved bound on regret.
 - **Which levels get a bound, and its value.** They're compared with a plain model, which covers what's remembered, lineups and both scales. How often a bound holds is tried on simulated data: at level 90, it's 88% to 94% of rounds whether or not the best predictor is away, and 88% to 95% for a relative bound on large jobs and on the others.
 - **Scoring a newcomer's trial.** On generated histories, the members go on to exactly the blends that they'd have given without it, and it starts where it should.
 - **Weights after a retirement.** On generated histories, the others' weights in the report are the shares that they had among themselves, and they keep their order. Later weights are exactly what they'd be if the retired member had stopped predicting, and if a name that's used again were a new one.
-- **The weights in the report,** which are only proved to be from 0 to 1, and the order of its members. The weights are parts of a whole. An abstainer's stays the same, apart from rounding, unless a member is retired or a newcomer joins. A newcomer shrinks every abstainer's by the same factor. With a and b at a half each, scoring a round of a and a newcomer leaves b at a third if the newcomer did as well as a, and near a half if it did far worse.
+- **The weights in the report,** and the order of its members. The weights are parts of a whole. An abstainer's stays the same, apart from rounding, unless a member is retired or a newcomer joins. A newcomer shrinks every abstainer's by the same factor. With a and b at a half each, scoring a round of a and a newcomer leaves b at a third if the newcomer did as well as a, and near a half if it did far worse.
 - **Saving.** A restored panel equals the original, and rounding never takes a sound copy's total loss too far above its tallies'. A sample copy, with any one or two of its named numbers replaced by extreme ones, is either refused or carries on without a panic. So does one with bounds, with any one replaced.
