@@ -29,3 +29,35 @@ Each follows a rule or a limit that README.md or NOTES.md gives. The worst is fi
 5. **Retiring many members is slow.** Retiring 200,000 one after another took 187 s, where 40,000 took 5 s and 10,000 took 0.3 s.
 
 The limits that the owner has already accepted are as README.md describes them: a leader's glitch, a wrong truth that matches a broken predictor, an abstainer that's passed while it's away, bounds that lag, and a changed weight in a saved copy.
+
+## 2027-01-07, a second look, of 085c630
+The code is the same as in the review above, whose bugs and gaps are still open. Here are two more bugs. Both show when some rounds are much harder than others, and neither comes right with time. Every case starts from `Panel.new()`, and the truth is 100 unless it's given.
+
+### What was tried
+- Rounds of unlike difficulty, over long runs: large and small jobs, predictors that cover only some jobs, weekends with only poor predictors, and near ties. Also many newcomers that are tried and retired. Most of what's below came from these.
+- 174,752 rounds' bounds against a model written afresh from their ticket, with ties, both scales, late truths, retirements and restoring. All matched exactly.
+- Horizons from 1 to 2^63 − 1, truths up to 200 rounds late or scored in reverse, 300 copies of one predictor, and the demo. Nothing was wrong.
+- Time: small rounds in a panel of 200,000, retiring 1,000 members from 2,000 open rounds, and restoring a copy of 191 MB. None was slow.
+- Saved copies that were doubled, had a key repeated or misspelled, or went through Python's and JavaScript's JSON. Sorting their keys changes the order of the report's members, and none of its figures.
+
+### Bug 3. Weekends with only poor predictors spoil the weekdays for good
+- **Input.** Each week has five rounds in which a says 101, x says 1e6 and y says 2e6, and then two of just x and y, who say the same.
+- **Right answer.** About 101 on weekdays, which is what every one after the first gets if the weekend rounds are discarded. a misses by 1 in every round that it's in, and the others always miss by a million or more. Rule 7 says that the blend follows whoever has been right. README.md's limits don't cover this, since there's no glitch or wrong truth, and a keeps its lead.
+- **What it did.** After the first round, the weekday blend is 101 for over a year, and it passes 110 in week 67. From week 100 to week 1000, where the run ended, it's always from 1584 to 1695. There's no warning, and the report gives a 99.85% of the weight. Under absolute loss it passes 110 in week 32, and settles between 1945 and 2389.
+- **Also seen** with noises of 1, 1000 and 1000. Over rounds 101 to 1400, the weekdays' mean squared error was 43 to 68 in ten runs, and about 1 without the weekends.
+- **Also seen when the poor ones never meet the good ones.** On weekdays a says 101 and b 110, and at weekends x says 1100 and y 2100. After 200 weeks a has beaten b in all 1000 of their rounds, yet their weights are 0.251 and 0.249, and the blend is 105.48. Without the weekends it's 101.
+
+### Bug 4. The best predictor never gets the lead, if it also takes large jobs that the leader skips
+- **Input.** For 20 small jobs with a truth of 10, s says 12 and c says 13. Then large and small jobs take turns, starting with a large one. A large one has a truth of 1000, a says 1010, c says 1300, and s is away. A small one has a truth of 10, a says 10.1, s says 12 and c says 13.
+- **Right answer.** a soon leads, and a small job blends to about 10.1, as it does by the tenth if the large jobs are left out. a is always 1% off, s 20% and c 30%, so a wins every round that it's in. Rule 7 says that the blend follows whoever has been right lately, and that no predictor is written off for good. Step 1 of "How it learns" lets a larger usual miss count against a member, but README.md says that's to discount luck, and it offers the panel for "jobs of very different sizes".
+- **What it did.** After 20,000 small jobs, the blend is still 11.93. s has 96% of the weight, though a has beaten it in all 20,000 of their rounds. It's the same if a is exactly right on every small job, and under absolute loss (11.96).
+- **Also seen** with noises of 2%, 10% and 30% for a, s and c, and sizes drawn at random. In 12 runs of 20, under either loss, the blend's squared error on small jobs was 16 to 27 times a's. It didn't happen when the large jobs were only ten times the size, or when a predicted them alone.
+
+### More known gaps that could hurt, for the owner to decide
+Each follows a rule or a limit that README.md or NOTES.md gives. They're numbered on from those above, and the worst is first.
+
+6. **Level 90 holds only 63% of the time on the leader's one day off a week.** The noises are 1, 5 and 10, and the first is away for one round in seven, so that lineup never has 20 of the last 100 rounds. With two days off it holds 92% of the time, but only 70% if a fourth predictor comes and goes at random. README.md's "88% to 94% of rounds whether or not the best predictor is away" doesn't say that it depends on that.
+7. **A trial on a day when everyone ties lets a wild newcomer in.** For 100 rounds, a says 99 and b 101. On a day when the shop is shut, they and a newcomer all say 0, and the truth is 0. The next round, with the newcomer at 1e6, blends to 333,400.
+8. **Trying out newcomers for more than one round still dilutes a member that's away.** a and b are level. While b is away, a says 101 beside each of ten newcomers in turn, which says 101, then 110, and is retired. b is left with 0.13% of the weight, where it keeps half if each is retired after its first round.
+9. **A near tie clears a bad record, though an exact one doesn't.** For 200 rounds, a says 101, b 105 and w 1100. For 30 more, the truth is 0, a and b say 0, and w says 1e-9. w has lost every round, but now has 7% of the weight, and the next ordinary round blends to 175. If w says exactly 0, it's 101.
+10. **A damaged key can be taken for an older release's copy.** Retire b while one of its rounds is open, and save. If one letter of the key `retired` is changed, the copy is restored, and scoring that round brings b back. If it's `planner`, the levels, their tallies and the remembered rounds are gone, with no warning.
