@@ -162,6 +162,19 @@ test "relative bounds don't count a round with a blend of 0, toward a lineup's 2
   expect next_bounds(panel, at_100(["b"])) == [(50, 200.0), (98, 200.0)]
 }
 
+test "a bound holds when the same round keeps coming" {
+  (prediction, truth, rounds) = each((0.2, 0.9, 200), (39.4, 15.9, 20))
+  var panel = Panel.new()
+  panel.set_levels([90], each(Scale.all))
+  for round in 1..=rounds {
+    forecast = offer(edit panel, [("a", prediction)])
+    if round > 9 { expect forecast.bound(90) == truth }
+    panel.score(round, truth)
+  }
+
+  expect level_rows(panel) == [(90, rounds - 9, rounds - 9, 0.0, 0.0)]
+}
+
 // Returns how often the bound at level 90 held in the rounds of one kind, and in the others, over
 // rounds 101 to 1000 of 50 runs. Each round is drawn from its number, and has offers and a truth.
 fn shares_held(
