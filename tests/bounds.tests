@@ -175,6 +175,24 @@ test "a bound holds when the same round keeps coming" {
   expect level_rows(panel) == [(90, rounds - 9, rounds - 9, 0.0, 0.0)]
 }
 
+type Exponent = Int where -300 <= it <= 90
+
+// With 99 rounds remembered, level k takes the kth lowest miss. The rounds with another blend miss
+// by far more or far less than the rest, so that no rounding can change their places.
+test "a bound from a round with the same blend is exactly that round's truth" (
+  seed: u64,
+  scale: Scale,
+  sizes: (Exponent, Exponent),
+) {
+  var panel = Panel.new(), rng = random.new(seed)
+  blend = 10.0.powi(sizes.0) * rng.normal()
+  truths = List.filled_by(97, _ => 10.0.powi(sizes.1) * rng.normal())
+  for truth in truths { _ = play(edit panel, [("a", blend)], truth) }
+  for truth in [-1e100, 1e100] { _ = play(edit panel, [("a", 2.0 * blend)], truth) }
+  panel.set_levels(List.filled_by(97, at => at + 2), scale)
+  expect offer(edit panel, [("a", blend)]).bounds.map(bound => bound.value) == truths.sorted()
+}
+
 // Returns how often the bound at level 90 held in the rounds of one kind, and in the others, over
 // rounds 101 to 1000 of 50 runs. Each round is drawn from its number, and has offers and a truth.
 fn shares_held(
