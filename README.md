@@ -68,11 +68,11 @@ fn main() {
 `forecast.bounds` lists all of a round's bounds, lowest level first. The report has each level that has had a bound scored, even one that you've dropped. Its tally has the `rounds`, how many `held` (the truth was at or under the bound), and how far truths were above their bounds (`shortfall`) and below them (`spare`), in all.
 
 With or without levels, a panel remembers the last 100 rounds that it scored. A round's miss is its truth less its blend, and its lineup is the predictors that counted in that blend. Each different lineup is kept once, so a wide panel whose lineup changes every round holds and saves its names up to 100 times.
-- Level p takes the kth lowest of the n misses, where k is p × (n + 1) / 100, rounded down if p is under 50, and otherwise up. The bound is the blend plus that miss, held within ±1e100, and may lie outside the predictions. If k isn't from 1 to n, there's no bound, so levels 1 and 99 need 99 misses.
+- Level p takes the kth lowest of the n misses, where k is p × (n + 1) / 100, rounded down if p is under 50, and otherwise up. The bound is the blend plus that miss, held within ±1e100, and may lie outside the predictions. If that miss is from a round with the same blend, the bound is exactly that round's truth. If k isn't from 1 to n, there's no bound, so levels 1 and 99 need 99 misses.
 - If at least 20 remembered rounds have the new round's lineup, only their misses are used, since misses are larger when your best predictor is away. A level that they're too few for goes by all the misses, but takes no less than the lineup's highest, or, if it's under 50, no more than its lowest.
 - Relative bounds suit jobs of very different sizes. Each miss is divided by the size of its own blend, and the chosen one is multiplied by that of the new blend. A round with a blend of 0 isn't counted, and gets no bounds.
 
-**Bounds lag when the misses suddenly grow,** since they only know the past. If every miss is now above all the old ones, the bound at level 90 fails ten times in a row before it catches up, and the old misses take 100 rounds to leave. And if the same miss keeps coming, a truth that should equal its bound can be a rounding error above it, and then counts as not held.
+**Bounds lag when the misses suddenly grow,** since they only know the past. If every miss is now above all the old ones, the bound at level 90 fails ten times in a row before it catches up, and the old misses take 100 rounds to leave. And if the same miss keeps coming with different blends, a truth that should equal its bound can be a rounding error above it, and then counts as not held.
 
 ## How it learns
 The blend is the weighted mean of the members' predictions. Scoring moves weight only among the round's members, in four steps:

@@ -16,7 +16,8 @@ pub type Scale = plain | relative
 pub data Bound { level: Level, value: F64 }
 
 // Returns what the truth would be if a new blend missed as a past one did, or none if the two can't
-// be compared. A larger miss never gives a lower outcome, so the kth outcome is the kth miss's.
+// be compared. Rounding aside, a larger miss gives a higher outcome, so the kth outcome is the kth
+// miss's.
 pub fn outcome(scale: Scale, blend: Usable, past_blend: Usable, past_truth: Usable) -> Usable? {
   miss = past_truth - past_blend
   scaled = match scale {
@@ -25,6 +26,8 @@ pub fn outcome(scale: Scale, blend: Usable, past_blend: Usable, past_truth: Usab
     :relative => miss / past_blend.abs() * blend.abs()
   }
 
+  // Taking a blend off and adding it back can round to another number.
+  if blend == past_blend { return past_truth }
   (blend + scaled).clamp(-max_magnitude, max_magnitude)
 }
 

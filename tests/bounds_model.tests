@@ -29,8 +29,10 @@ fn Plain.bounds(self, lineup: Set<Text>, blend: F64) -> List<(Int, F64)> {
   for past in @scored.last_items(100) {
     if is_relative and past.round.blend == 0.0 { continue }
     miss = (past.truth - past.round.blend) / if is_relative { past.round.blend.abs() } else { 1.0 }
-    all.push(miss)
-    if past.round.lineup == lineup { own.push(miss) }
+    moved = blend + miss * if is_relative { blend.abs() } else { 1.0 }
+    value = if past.round.blend == blend { past.truth } else { moved }
+    all.push(value)
+    if past.round.lineup == lineup { own.push(value) }
   }
 
   all.sort()
@@ -38,15 +40,12 @@ fn Plain.bounds(self, lineup: Set<Text>, blend: F64) -> List<(Int, F64)> {
   var bounds = List<(Int, F64)>()
   for level in 1..=99 {
     if not @levels.has(level) { continue }
-    var miss = kth(level, if own.size >= 20 { own } else { all })
-    if miss is none and own.size >= 20 and kth(level, all) is some(wider) {
-      miss = if level < 50 { (own + [wider]).min() } else { (own + [wider]).max() }
+    var value = kth(level, if own.size >= 20 { own } else { all })
+    if value is none and own.size >= 20 and kth(level, all) is some(wider) {
+      value = if level < 50 { (own + [wider]).min() } else { (own + [wider]).max() }
     }
 
-    if miss is some(chosen) {
-      value = blend + chosen * if is_relative { blend.abs() } else { 1.0 }
-      bounds.push((level, max(-1e100, min(value, 1e100))))
-    }
+    if value is some(chosen) { bounds.push((level, max(-1e100, min(chosen, 1e100)))) }
   }
 
   bounds
