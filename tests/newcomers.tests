@@ -37,6 +37,41 @@ test "a good newcomer soon leads" {
   expect weight(panel, "new") > 0.5
 }
 
+fn led_by_a(loss: Loss) -> Panel {
+  var panel = Panel.new(loss)
+  for _ in 0..100 {
+    _ = play(edit panel, [("a", 101.0), ("b", 105.0), ("c", 94.0)], 100.0)
+  }
+
+  panel
+}
+
+test "a newcomer that's scored alone doesn't take a retired leader's place" {
+  var panel = led_by_a(each(Loss.all))
+  pair: List<(Text, F64)> = [("b", 0.0), ("c", 1.0)]
+  before = offer(edit panel, pair).blend
+  panel.retire("a")
+  _ = play(edit panel, [("n", 130.0)], 100.0)
+  expect weight(panel, "n").is_near(1.0 / 3.0, 1e-12)
+  expect offer(edit panel, pair).blend == before
+  expect offer(edit panel, [("b", 105.0), ("c", 94.0), ("n", 130.0)]).blend < 113.4
+}
+
+test "nor does one that was on trial beside just that leader" {
+  var panel = led_by_a(each(Loss.all))
+  round = offer(edit panel, [("a", 101.0), ("n", 130.0)]).round
+  panel.retire("a")
+  panel.score(round, 100.0)
+  expect weight(panel, "n").is_near(1.0 / 3.0, 1e-12)
+}
+
+test "nor do two that are scored together" {
+  var panel = led_by_a(each(Loss.all))
+  panel.retire("a")
+  _ = play(edit panel, [("n", 130.0), ("m", 130.0)], 100.0)
+  expect weight(panel, each("n", "m")).is_near(0.25, 1e-12)
+}
+
 type Name = ann | bo | cy | di
 type Span = Int where 1 <= it <= 1000
 type Miss = Int where 0 <= it <= 7
