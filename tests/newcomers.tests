@@ -137,3 +137,21 @@ test "a newcomer starts with the members' mean weight at most, and far less if i
     }
   }
 }
+
+test "newcomers beside no member add the members' mean weight each, whoever has been retired" (
+  loss: Loss,
+  horizon: Span,
+  trials: List<(Trial, Name?)>,
+) {
+  var panel = level_members(loss, horizon)
+  for round, (trial, leaving) in trials {
+    _ = play(edit panel, trial.member_offers(), 0.0)
+    if leaving is some(who) and panel.tally(who.name).rounds > 0 { panel.retire(who.name) }
+    newcomers = trial.newcomer_offers(round)
+    if newcomers.is_empty() { continue }
+
+    _ = play(edit panel, newcomers, 0.0)
+    fair = F64(newcomers.size) / F64(panel.report().members.size)
+    expect newcomers.sum(((name, _)) => weight(panel, name)).is_near(fair, 1e-9)
+  }
+}
