@@ -1,7 +1,7 @@
 # Notes
 
 ## Open questions
-- Should a newcomer that's first scored beside no member start level with the members that are left? Today it starts with the weight that the first members started with, as it always has. So once a leader that had nearly all the weight is retired, such a newcomer gets nearly all of it, until it's scored beside the others.
+None.
 
 ## Rules that must always hold
 1. The blend is never below the lowest prediction that I offered, or above the highest.
@@ -32,7 +32,6 @@
 - Lineups go by name, so once a retired name is a member again, the remembered rounds that it was in count toward its lineups' bounds.
 - A record is "far worse" (rule 7) if its usual miss over the last six rounds is more than three times a rival's. So a predictor that mends waits five rounds longer to come back, and so does one that glitched twice in six rounds.
 - Rule 7 protects only those who predicted in the lucky round, since an abstainer's weight can't move (rule 3). At a low rate, a predictor that's ten times worse can pass one that's away and far behind, and a lucky round can help it to.
-- If none of a scored round's predictors is a member yet, they start with the weight that the first members started with.
 - Weight is shared back only among those who predicted in a round, so an abstainer neither pays nor collects.
 - A round with one member, or in which all of them lose the same, is tallied but moves no weight among them, and doesn't go in their records. Nor does a round on trial.
 - For the first few rounds, before there's a rate to go by, nearly all the weight goes to the last round's winner. That happens again after a spell of over 30 rounds in which the leader loses next to nothing.

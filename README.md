@@ -34,7 +34,7 @@ demo/main.stet is a longer example, with abstentions, a newcomer and a leader th
 | `tally(name)` | Gives a member's loss and the blend's, over the rounds that it predicted in. `regret()` is negative if the blend did better. |
 | `open_rounds()`, `recorded(round)` | List the open rounds, and give one's predictions, blend and bounds. |
 
-A call fails with a `Refusal` if its round isn't open, or if a number isn't usable: NaN, or beyond ±1e100, where sums of squared losses could overflow. `set_levels` fails if a level is repeated or out of range, and `retire` if the name isn't a member. `open` also fails if the round numbers have run out, which only a damaged saved copy can bring about. `open` and `score` take time roughly in proportion to the round's predictions, 3 to 4 µs together for ten, and 2 to 3 µs more with a few levels. `retire` takes time in proportion to the members and the open rounds.
+A call fails with a `Refusal` if its round isn't open, or if a number isn't usable: NaN, or beyond ±1e100, where sums of squared losses could overflow. `set_levels` fails if a level is repeated or out of range, and `retire` if the name isn't a member. `open` also fails if the round numbers have run out, which only a damaged saved copy can bring about. `open` and `score` take time roughly in proportion to the round's predictions, 3 to 4 µs together for ten, and 2 to 3 µs more with a few levels. Scoring a round that has only newcomers also takes time in proportion to the members. `retire` takes time in proportion to the members and the open rounds.
 
 Retiring leaves the panel's own history as it is: the rounds scored, the blend's total loss, the learning rate, the levels and the remembered rounds. A round that's open keeps what it recorded, and scoring it neither charges the retired member nor brings it back.
 
@@ -81,7 +81,7 @@ The blend is the weighted mean of the members' predictions. Scoring moves weight
 3. The rate is tuned as in AdaHedge, with a fading memory and a limit on what one freak round counts for. It stays low enough that a useless predictor seldom gains much by luck, and it recovers from a run of huge losses even if some predictors are broken. It outlasts a quiet spell of up to 30 rounds, and takes a longer one for a change of scale. tuning.stet has the details.
 4. Each weight is multiplied by e^(−rate × loss), and they're scaled back to the total that they had. Where that factor is too small for a float, the weights are still kept in order of loss.
 
-A newcomer is on trial until one of its rounds is scored. Its prediction is checked, recorded and tallied, but the members are blended and reweighed as if it weren't there. It then starts with the mean weight of the members beside it, shrunk if it lost more than their weighted mean loss. Newcomers beside no member are averaged, and learn from that round as members do.
+A newcomer is on trial until one of its rounds is scored. Its prediction is checked, recorded and tallied, but the members are blended and reweighed as if it weren't there. It then starts with the mean weight of the members beside it, shrunk if it lost more than their weighted mean loss. Newcomers beside no member are averaged. Each starts with the mean weight of the members that the panel has when their round is scored, and they learn from that round as members do. **Such a newcomer may still be wild, so it's best tried beside members.**
 
 The blend aims to do about as well as the best predictor of the moment. If yours err independently and are about as good as each other, a plain average does better, and they needn't be equally good for that. With noise of 2, 3, 3, 4 and 6, over 1000 rounds, the blend's mean squared error is 3.7, the plain average's is 3.0 and the best predictor's is 4.
 
@@ -113,6 +113,6 @@ It isn't proved that a call never panics. Each call checks that weights and tota
 - **How the weights move.** They're compared with a plain model, and tried on simulated data with changing leaders, abstentions, newcomers, wild values, lucky guesses and quiet spells, and with runs of wrong truths while some predictors are stuck. Of two predictors, the one that always missed by over twice as much counts for less, on generated histories. On others, one that missed by ten times as much isn't put ahead of anyone in its round by luck, gains no more on those who are away than a miss of a third of its usual size would, and leads once it has mended. There's no proved bound on regret.
 - **Which levels get a bound, and its value.** They're compared with a plain model, which covers what's remembered, lineups and both scales. How often a bound holds is tried on simulated data: at level 90, it's 88% to 94% of rounds whether or not the best predictor is away, and 88% to 95% for a relative bound on large jobs and on the others.
 - **Scoring a newcomer's trial.** On generated histories, the members go on to exactly the blends that they'd have given without it, and it starts where it should.
-- **Weights after a retirement.** On generated histories, the others' weights in the report are the shares that they had among themselves, and they keep their order. Later weights are exactly what they'd be if the retired member had stopped predicting, and if a name that's used again were a new one.
+- **Weights after a retirement.** On generated histories, the others' weights in the report are the shares that they had among themselves, and they keep their order. Later weights are exactly what they'd be if the retired member had stopped predicting, and if a name that's used again were a new one, except that the retired don't count in the mean that newcomers beside no member start with.
 - **The weights in the report,** and the order of its members. The weights are parts of a whole. An abstainer's stays the same, apart from rounding, unless a member is retired or a newcomer joins. A newcomer shrinks every abstainer's by the same factor. With a and b at a half each, scoring a round of a and a newcomer leaves b at a third if the newcomer did as well as a, and near a half if it did far worse.
 - **Saving.** A restored panel equals the original, and rounding never takes a sound copy's total loss too far above its tallies'. A sample copy, with any one or two of its named numbers replaced by extreme ones, is either refused or carries on without a panic. So does one with bounds, with any one replaced.

@@ -1,6 +1,7 @@
 // Keeps each member's weight, and moves weight among those who take part in a round.
 
 import json { Json }
+import math
 import ./blending { Share }
 import ./tuning { Horizon, Tuner }
 
@@ -57,6 +58,7 @@ fn Weights.logs_of(self, names: [Text]) -> List<F64> { names.map(name => @logs.g
 
 // Shares a little weight back, and shrinks each predictor's by its loss. Those who took part keep
 // the total that they had between them, so an abstainer's part of the whole doesn't change either.
+// If none of them is a member yet, each starts with the mean weight of the panel's members.
 pub fn Weights.learn(edit self, names: [Text], losses: [F64]) {
   require names.size == losses.size, names.size > 0
 
@@ -65,7 +67,13 @@ pub fn Weights.learn(edit self, names: [Text], losses: [F64]) {
     names.has(name) or identical(@logs.get(name), (old @logs).get(name))
   }
 
-  logs = relearned(edit @tuner, @logs_of(names), losses)
+  before = if @logs.is_empty() or names.any(name => @logs.has(name)) {
+    @logs_of(names)
+  } else {
+    List.filled(names.size, log_of_mean(@logs.map((_, log) => F64(log))))
+  }
+
+  logs = relearned(edit @tuner, before, losses)
   for at, name in names { @logs[name] = logs[at] }
 }
 
@@ -83,7 +91,7 @@ pub fn Weights.admit(edit self, newcomers: Map<Text, F64>, members: [Text], loss
   }
 
   logs = @logs_of(members)
-  mean_log = log_of_total(logs) - F64(logs.size).ln()
+  mean_log = log_of_mean(logs)
 
   // Starting from the best keeps rounding from putting this below a loss that they all share.
   best = losses.min() else never
@@ -144,4 +152,10 @@ fn to_shares(logs: [F64]) -> List<Share> {
 fn log_of_total(logs: [F64]) -> F64 {
   top = logs.max() else panic("there are no weights to total")
   top + logs.sum(log => (log - top).exp()).ln()
+}
+
+// The sum is exact, so that the order in which retirements leave the weights makes no difference.
+fn log_of_mean(logs: [F64]) -> F64 {
+  top = logs.max() else panic("there are no weights to average")
+  top + (math.exact_sum(logs.map(log => (log - top).exp())) / F64(logs.size)).ln()
 }

@@ -34,7 +34,6 @@ fn tally_of(name: Str, scored: [Opened], loss: Loss) -> Tally {
 
 test "any calls agree with a plain history" (loss: Loss, horizon: Horizon, steps: List<Step>) {
   var panel = Panel.new(loss, horizon), history = List<Opened>(), scored = List<Opened>()
-  var whole = 0.0
   for step in steps {
     before = panel
     match step {
@@ -58,7 +57,7 @@ test "any calls agree with a plain history" (loss: Loss, horizon: Horizon, steps
           panel.score(round, values[truth])
           history[round - 1].is_open = false
           scored.push(Opened { ..history[round - 1], truth: values[truth] })
-          expect_abstainers_uncharged(before, panel, history[round - 1].predictions, edit whole)
+          expect_abstainers_uncharged(before, panel, history[round - 1].predictions)
         } else {
           expect panel.score(round, values[truth]) fails _
           expect panel == before
@@ -80,7 +79,6 @@ test "any calls agree with a plain history" (loss: Loss, horizon: Horizon, steps
         strike_out(edit history, who.name)
         strike_out(edit scored, who.name)
         expect_others_alike(before, panel)
-        whole *= panel.report().members.sum(member => weight(before, member.name))
       } else {
         expect panel.retire(who.name) fails :not_a_member(_)
         expect panel == before
@@ -116,25 +114,18 @@ fn expect_others_alike(before: Panel, after: Panel) {
 }
 
 // Each newcomer adds to the whole, so every abstainer's part of it shrinks by one factor. Beside no
-// member, a newcomer adds 1. `whole` is the total weight, in which the first members did that too.
-fn expect_abstainers_uncharged(
-  before: Panel,
-  after: Panel,
-  predictions: Map<Text, F64>,
-  edit whole: F64,
-) {
+// member, a newcomer adds the members' mean weight.
+fn expect_abstainers_uncharged(before: Panel, after: Panel, predictions: Map<Text, F64>) {
   members = before.report().members
   if predictions.is_empty() {
     expect after.report().members == members
     return
   }
 
-  // Once a leader is retired, `whole` can be too small for a float, so nothing is divided by it.
-  (factor, grown) = if members.any(member => predictions.has(member.name)) {
-    kept = members.sum(member => weight(after, member.name))
-    (kept, whole / kept)
+  factor = if members.any(member => predictions.has(member.name)) {
+    members.sum(member => weight(after, member.name))
   } else {
-    (whole / (whole + F64(predictions.size)), whole + F64(predictions.size))
+    F64(members.size) / F64(members.size + predictions.size)
   }
 
   for member in members {
@@ -142,8 +133,6 @@ fn expect_abstainers_uncharged(
     expected = member.weight * factor
     expect weight(after, member.name).is_near(expected, 1e-9 * expected + 1e-300)
   }
-
-  whole = grown
 }
 
 // A member's weight in the report is its share of a round in which everyone predicts.
@@ -171,7 +160,8 @@ data Plain {
 
 fn Plain.play(edit self, offers: [(Text, F64)], truth: F64, loss: Loss) -> F64 {
   if offers.all(((name, _)) => not @logs.has(name)) {
-    for (name, _) in offers { @logs[name] = 0.0 }
+    start = @mean_log()
+    for (name, _) in offers { @logs[name] = start }
   }
 
   members = offers.filter(((name, _)) => @logs.has(name))
@@ -189,6 +179,12 @@ fn Plain.play(edit self, offers: [(Text, F64)], truth: F64, loss: Loss) -> F64 {
   }
 
   blend
+}
+
+fn Plain.mean_log(self) -> F64 {
+  if @logs.is_empty() { return 0.0 }
+  (unit, total) = @total_of(@logs.map((name, _) => (copy name, 0.0)))
+  unit + (total / F64(@logs.size)).ln()
 }
 
 fn Plain.retire(edit self, name: Str) {

@@ -163,8 +163,9 @@ test "a retired leader's late round leaves all the weight to one that was far be
   expect weight(panel, "c") == 1.0
 }
 
-// The twin retires nobody. It's given a new name for each rebuilt predictor, and never sees a
-// prediction whose member will be retired before its round is scored.
+// The twin is given a new name for each rebuilt predictor, and never sees a prediction whose member
+// will be retired before its round is scored. It retires nobody until a round has only newcomers,
+// whose start depends on who is a member.
 test "weights go on exactly as if the retired had stopped, and new names had taken their place" (
   seed: u64,
   loss: Loss,
@@ -182,6 +183,12 @@ test "weights go on exactly as if the retired had stopped, and new names had tak
     }
 
     staying = offers.filter(((name, _)) => not leaving.has(name))
+    if not staying.is_empty() and staying.all(((name, _)) => panel.tally(name).rounds == 0) {
+      for name in member_names(twin) {
+        if not aliases.values().has(name) { twin.retire(name) }
+      }
+    }
+
     _ = twin.open(Map.of(staying, ((name, value)) => (copy aliases[name], value)))
     for round in panel.open_rounds() { panel.score(round, 0.0) }
     for round in twin.open_rounds() { twin.score(round, 0.0) }
