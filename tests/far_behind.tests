@@ -15,3 +15,44 @@ test "losing a round that a wild predictor sat out doesn't put a sound one behin
 
   expect offer(edit panel, [("c", 110.0), ("w", 1100.0)]).blend < 111.0
 }
+
+type Name = ann | bo | cy | di
+type Miss = Int where 0 <= it <= 20
+type Exponent = Int where -60 <= it <= 60
+type Closeness = Int where 0 <= it <= 3
+
+// The leader is so close to the truth that the rate is high, or infinite. While it and the wild
+// predictor are away, the others beat each other in any order.
+test "a predictor that's always wild stays behind all the sound ones, whoever they lose to" (
+  loss: Loss,
+  exponent: Exponent,
+  closeness: Closeness,
+  first_misses: [Miss; 4],
+  rounds: List<List<(Name, Miss)>>,
+) {
+  unit = 10.0.powi(exponent)
+  var panel = Panel.new(loss)
+  everyone = Name.all.map(name => (copy name.name, unit * F64(first_misses[Int(name)])))
+    + [("leader", unit * [0.0, 1e-30, 1e-6, 0.01][closeness]), ("wild", unit * 1e4)]
+
+  for _ in 0..10 { _ = play(edit panel, everyone, 0.0) }
+  for round in rounds {
+    if round.is_empty() { continue }
+    _ = play(edit panel, round.map(((name, miss)) => (copy name.name, unit * F64(miss))), 0.0)
+    for name in Name.all {
+      expect offer(edit panel, [(copy name.name, 0.0), ("wild", 1.0)]).blend < 1e-6
+    }
+  }
+}
+
+test "members that once lost by far more are still ranked by the rounds since" {
+  var panel = Panel.new(each(Loss.all))
+  far = each(1e3, 1e6, 1e12, 1e100)
+  _ = play(edit panel, [("leader", 0.0), ("b", far), ("c", far), ("w", far)], 0.0)
+  best = each(0.0, 0.001)
+  for _ in 0..10 {
+    _ = play(edit panel, [("b", best), ("c", 10.0), ("w", 1000.0)], 0.0)
+  }
+
+  expect offer(edit panel, [("c", 10.0), ("w", 1000.0)]).blend < 11.0
+}
