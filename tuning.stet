@@ -57,28 +57,38 @@ pub fn Tuner.new(horizon: Horizon) -> Tuner {
 }
 
 // Returns the penalty for each excess, which is how much more a predictor lost than the round's
-// best did. There have to be at least two.
-pub fn Tuner.penalties(self, excesses: [F64]) -> List<F64> {
+// best did. There have to be at least two. The debt is the penalty that they all bear already.
+pub fn Tuner.penalties(self, excesses: [F64], debt: F64 = 0.0) -> List<F64> {
   temperature = @temperature(excesses.size)
-  excesses.map(excess => penalty_for(excess, temperature))
+  excesses.map(excess => penalty_for(excess, temperature, debt))
 }
 
 // Returns the penalty for a newcomer's loss beside some members, whose own was `par`. One round is
 // all that's known of it, so doing far worse than par costs it dearly even when the rate is low.
-pub fn Tuner.trial_penalty(self, loss: F64, par: F64, members: Size) -> F64 {
-  penalty_for(max(loss - par, 0.0), min(@temperature(members + 1), par))
+pub fn Tuner.trial_penalty(self, loss: F64, par: F64, members: Size, debt: F64 = 0.0) -> F64 {
+  penalty_for(max(loss - par, 0.0), min(@temperature(members + 1), par), debt)
 }
 
 // A penalty is the learning rate times the excess, unless that's large. Then it goes by the
 // excess's logarithm, which keeps it small enough to go on learning with, even at an infinite rate.
 // Large penalties have to stay in order, whichever round they're from, since those who are far
-// behind share the blend when the leader abstains.
-fn penalty_for(excess: F64, temperature: F64) -> F64 {
+// behind share the blend when the leader abstains. So it's the excesses that add up, and not their
+// logarithms: a large penalty only takes a debt to about what this excess alone would cost.
+fn penalty_for(excess: F64, temperature: F64, debt: F64) -> F64 {
   if excess == 0.0 { return 0.0 }
   penalty = excess / temperature
   if penalty < large_penalty { return penalty }
-  large_penalty * (1.0 + excess.ln() - smallest_excess.ln())
+  size = excess.ln()
+  unpaid = size - smallest_excess.ln() - debt / large_penalty
+
+  // A debt from far larger losses leaves nothing unpaid. This rises from 0 to 1 with the excess, so
+  // that the penalties are still in order then.
+  least = 0.5 + 0.5 * size / (100.0 + size.abs())
+  large_penalty * (1.0 + log_of_sum(unpaid, least))
 }
+
+// Returns ln(e^a + e^b), without overflow.
+fn log_of_sum(a: F64, b: F64) -> F64 { max(a, b) + (1.0 + (-(a - b).abs()).exp()).ln() }
 
 // The inverse of the learning rate. It's 0 until there have been gaps, and until then the panel
 // follows the last round's winner. The logarithm is what it costs to move to a new leader.

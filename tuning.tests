@@ -10,7 +10,7 @@ fn after(start: Tuner, excesses: [F64]) -> Tuner {
 
 test "before any gap, all but the round's best get a large penalty" {
   penalties = Tuner.new(100).penalties([0.0, 5e-324, 5.0, 10.0])
-  expect penalties[0] == 0.0 and penalties[1] == 1000.0
+  expect penalties[0] == 0.0 and penalties[1].is_near(1723.19, 0.01)
   expect penalties[2].is_near(747_049.51, 0.01)
   expect penalties[3].is_near(penalties[2] + 1000.0 * 2.0.ln(), 1e-6)
 }
@@ -25,6 +25,12 @@ test "a penalty is the excess times a rate that's inverse to the total gap" {
 test "a large penalty is the same at any rate" {
   excesses = [0.0, each(4000.0, 1e200)]
   expect warm.penalties(excesses) == Tuner.new(100).penalties(excesses)
+}
+
+test "a large penalty takes a debt to what its excess would cost, and is still large past that" {
+  [_, small, huge] = warm.penalties([0.0, 1e4, 1e20]) else never
+  expect (small + warm.penalties([0.0, 1e20], small)[1]).is_near(huge, 1e-6)
+  expect 1000.0 < warm.penalties([0.0, 1e4], huge)[1] < 2000.0
 }
 
 test "old gaps fade" {

@@ -97,8 +97,9 @@ pub fn Weights.admit(edit self, newcomers: Map<Text, F64>, members: [Text], loss
   best = losses.min() else never
   var par = best
   for at, share in to_shares(logs) { par += share * (losses[at] - best) }
+  debt = debt_of(log_of_total(logs))
   for name, loss in newcomers {
-    @logs[name] = mean_log - @tuner.trial_penalty(loss, par, members.size)
+    @logs[name] = mean_log - @tuner.trial_penalty(loss, par, members.size, debt)
   }
 }
 
@@ -130,11 +131,15 @@ fn relearned(edit tuner: Tuner, logs: [F64], losses: [F64]) -> List<F64> {
 
   // allow(slow-guard): the call goes through the same lists several times anyway
   tuner.observe(shares, shared, excesses, best)
-  penalties = tuner.penalties(excesses)
+  total_log = log_of_total(logs)
+  penalties = tuner.penalties(excesses, debt_of(total_log))
   shrunk = List.filled_by(logs.size, at => shared[at].ln() - penalties[at])
-  shift = log_of_total(logs) - log_of_total(shrunk)
+  shift = total_log - log_of_total(shrunk)
   shrunk.map(log => log + shift)
 }
+
+// How far a round's members, taken together, are below the weight that the first ones started with.
+fn debt_of(total_log: F64) -> F64 { max(-total_log, 0.0) }
 
 // Spreads one part in `horizon` of the weight evenly, so that nobody is ever too far behind.
 fn share_back(shares: [Share], horizon: Horizon) -> List<F64> {

@@ -173,7 +173,7 @@ fn Plain.play(edit self, offers: [(Text, F64)], truth: F64, loss: Loss) -> F64 {
   rate = max(((count + 1.0) * @horizon).ln() / @gaps, 1.0 / par)
   for (name, value) in offers {
     excess = max(cost(loss, value - truth) - par, 0.0)
-    newcomer = Entry { share: 0.0, shared: total / count, excess }
+    newcomer = Entry { share: 0.0, shared: total / count, excess, depth: -unit - total.ln() }
     _ = @logs.get_or_insert(name, unit + newcomer.shrunk_log(rate))
     @pasts.get_or_insert(name, []).push(cost(loss, value - truth))
   }
@@ -230,7 +230,7 @@ fn Plain.play_members(edit self, offers: [(Text, F64)], truth: F64, loss: Loss) 
   entries = offers.map(((name, _)) => {
     share = (@logs[name] - unit).exp() / total
     shared = share + (1.0 / count - share) / @horizon
-    Entry { share, shared, excess: losses[name] - best }
+    Entry { share, shared, excess: losses[name] - best, depth: -unit - total.ln() }
   })
 
   var rate = (count * @horizon).ln() / @gaps
@@ -260,7 +260,8 @@ fn Plain.play_members(edit self, offers: [(Text, F64)], truth: F64, loss: Loss) 
   blend
 }
 
-data Entry { share: F64, shared: F64, excess: F64 }
+// The depth is minus the logarithm of its round's total weight.
+data Entry { share: F64, shared: F64, excess: F64, depth: F64 }
 
 fn gap_of(entries: [Entry], rate: F64) -> F64 {
   mix = -entries.sum(entry => entry.shrunk_log(rate).exp()).ln() / rate
@@ -270,7 +271,10 @@ fn gap_of(entries: [Entry], rate: F64) -> F64 {
 fn Entry.shrunk_log(self, rate: F64) -> F64 {
   if @excess == 0.0 { return @shared.ln() }
   if rate * @excess < 1000.0 { return @shared.ln() - rate * @excess }
-  @shared.ln() - 1000.0 - 1000.0 * (@excess.ln() + 1074.0 * 2.0.ln())
+  unpaid = @excess.ln() + 1074.0 * 2.0.ln() - max(@depth, 0.0) / 1000.0
+  least = (1.0 + @excess.ln() / (100.0 + @excess.ln().abs())) / 2.0
+  owed = if unpaid > 700.0 { unpaid } else { (unpaid.exp() + least.exp()).ln() }
+  @shared.ln() - 1000.0 - 1000.0 * owed
 }
 
 test "the blends agree with plain arithmetic" {
