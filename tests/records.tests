@@ -46,6 +46,22 @@ test "a wild predictor that has mended leads within twenty rounds, however wild 
   expect weight(panel, "wild") > 0.5
 }
 
+// After n has made these predictions alone, returns the blend that follows its first win.
+fn blend_after_lone_rounds(loss: Loss, predictions: [F64]) -> F64 {
+  var panel = Panel.new(loss)
+  for _ in 0..10 { _ = play(edit panel, [("a", 101.0), ("b", 105.0)], 100.0) }
+  _ = play(edit panel, [("a", 101.0), ("b", 105.0), ("n", 100.0)], 100.0)
+  for value in predictions { _ = play(edit panel, [("n", value)], 100.0) }
+  offers: List<(Text, F64)> = [("a", 110.0), ("b", 120.0), ("n", 100.0)]
+  _ = play(edit panel, offers, 100.0)
+  offer(edit panel, offers).blend
+}
+
+test "one glitch in a round alone isn't a bad record" {
+  predictions = List.filled_by(16, at => if at == 5 { 1100.0 } else { 100.0 })
+  expect blend_after_lone_rounds(each(Loss.all), predictions) < 100.1
+}
+
 // The second predictor's mean squared error is 25.
 test "the runner-up has the weekends that the leader takes off" {
   var total = 0.0, days = 0.0
