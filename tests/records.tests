@@ -153,3 +153,19 @@ test "no record is so bad that a predictor can't come back from it" (
     expect rounds <= 200 + 2 * horizon
   }
 }
+
+test "a glitch in a round alone makes no difference, however large and whenever it comes" (
+  loss: Loss,
+  wildness: Wildness,
+  rounds_before: Miss,
+  rounds_after: Miss,
+) {
+  sound = List.filled(rounds_before + 1 + rounds_after, 100.0)
+  var glitchy = copy sound
+  glitchy[rounds_before] += 10.0.powi(wildness)
+  expect blend_after_lone_rounds(loss, glitchy) == blend_after_lone_rounds(loss, sound)
+}
+
+test "one lucky round doesn't outweigh a long run of wild ones alone" {
+  expect blend_after_lone_rounds(each(Loss.all), List.filled(16, 1100.0)) >= 110.0
+}
