@@ -33,7 +33,7 @@ None.
 - A record is "far worse" (rule 7) if its usual miss over the last six rounds is more than three times a rival's. So a predictor that mends waits five rounds longer to come back, and so does one that glitched twice in six rounds.
 - Rule 7 protects only those who predicted in the lucky round, since an abstainer's weight can't move (rule 3). At a low rate, a predictor that's ten times worse can pass one that's away and far behind, and a lucky round can help it to.
 - Weight is shared back only among those who predicted in a round, so an abstainer neither pays nor collects.
-- A round with one member, or in which all of them lose the same, is tallied but moves no weight among them, and doesn't go in their records. Nor does a round on trial.
+- A round with one member, or in which all of them lose the same, is tallied but moves no weight among them, and doesn't go in their records. Nor does a round on trial. Until a member first wins or loses a round, its usual miss is taken from its last six ties and rounds alone.
 - For the first few rounds, before there's a rate to go by, nearly all the weight goes to the last round's winner. That happens again after a spell of over 30 rounds in which the leader loses next to nothing.
 - Only a rate that has settled outlasts a quiet spell. When the losses grow for good, that takes about 50 rounds for each factor of 10.
 - Under the defaults, a few truths that are 1000 times too large are forgotten in 50 to 100 rounds, whether or not some predictors are broken. It takes about three rounds more for each further factor of 10 in the losses, and longer under a longer horizon.

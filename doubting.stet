@@ -18,18 +18,30 @@ const max_loss = (2.0 * max_magnitude) * (2.0 * max_magnitude)
 
 type PastLoss = F64 where 0.0 <= it <= max_loss
 
-// The oldest loss is first. A round from before the record began counts as 0.
-pub type Record { losses: [PastLoss; record_size] }
+pub type Record {
+  // The oldest loss is first. A round from before the record began counts as 0.
+  losses: [PastLoss; record_size],
+
+  // Until its member first wins or loses a round, a record has its ties and its rounds alone.
+  is_provisional: Bool = false,
+}
 
 pub Record is Json
 
-// Starts a record. A member may have a past already, as in a copy from before records were kept.
-// Its mean loss then stands in, but only until there are losses to go by, since it never fades.
+// Starts a record. In a copy from an earlier release, a member may have a past and no record. What
+// it lost beyond the blend then stands in, which leaves out its rounds alone.
 fn Record.new(past: Tally) -> Record {
+  beyond_blend = past.loss - past.blend_loss
+  if past.rounds <= 1 or beyond_blend <= 0.0 {
+    return Record { losses: [0.0; record_size], is_provisional: true }
+  }
+
   // Rounding, or damage to a saved tally, can make a mean that's more than any loss.
-  mean = if past.rounds > 1 { min(past.loss / F64(past.rounds), max_loss) } else { 0.0 }
-  Record { losses: [mean, mean, 0.0, 0.0, 0.0, 0.0] }
+  Record.assuming(min(beyond_blend / F64(past.rounds), max_loss))
 }
+
+// Returns a record that has this usual loss, but only until there are losses to go by.
+fn Record.assuming(usual: F64) -> Record { Record { losses: [usual, usual, 0.0, 0.0, 0.0, 0.0] } }
 
 fn Record.add(edit self, loss: F64) {
   for at in 1..record_size { @losses[at - 1] = @losses[at] }
@@ -60,15 +72,21 @@ pub fn review(
   require losses.size == names.size, leaders.size == names.size
 
   // A tie says nothing about who is better, so a run of flat days doesn't clear a bad record.
-  if losses.all(other => other == losses[0]) { return copy losses }
+  is_tie = losses.all(other => other == losses[0])
   var showings = List<Showing>()
   for at, name in names {
     edit record = records.get_or_insert_by(name, () => Record.new(tallies.get(name) else no_rounds))
+    if is_tie {
+      if record.is_provisional { record.add(losses[at]) }
+      continue
+    }
+
+    if record.is_provisional { record = Record.assuming(record.usual()) }
     showings.push(Showing { loss: losses[at], usual: record.usual(), is_leading: leaders[at] })
     record.add(losses[at])
   }
 
-  doubted_losses(showings, loss)
+  if is_tie { copy losses } else { doubted_losses(showings, loss) }
 }
 
 pub fn forget(edit records: Map<Text, Record>, name: Str) {

@@ -154,7 +154,7 @@ data Plain {
   peak: F64 = 0.0,
   settled: F64 = 0.0,
   quiet: Int = 0,
-  pasts: Map<Text, List<F64>> = Map(),    // Every loss.
+  lone: Map<Text, List<F64>> = Map(),     // The losses from rounds with no rival.
   records: Map<Text, List<F64>> = Map(),  // Those from rounds with a rival.
 }
 
@@ -175,7 +175,6 @@ fn Plain.play(edit self, offers: [(Text, F64)], truth: F64, loss: Loss) -> F64 {
     excess = max(cost(loss, value - truth) - par, 0.0)
     newcomer = Entry { share: 0.0, shared: total / count, excess, depth: -unit - total.ln() }
     _ = @logs.get_or_insert(name, unit + newcomer.shrunk_log(rate))
-    @pasts.get_or_insert(name, []).push(cost(loss, value - truth))
   }
 
   blend
@@ -189,7 +188,7 @@ fn Plain.mean_log(self) -> F64 {
 
 fn Plain.retire(edit self, name: Str) {
   @logs.swap_remove(name)
-  @pasts.swap_remove(name)
+  @lone.swap_remove(name)
   @records.swap_remove(name)
 }
 
@@ -203,9 +202,8 @@ fn Plain.total_of(self, offers: [(Text, F64)]) -> (F64, F64) {
 fn Plain.doubt(edit self, offers: [(Text, F64)], truth: F64, loss: Loss) -> Map<Text, F64> {
   var losses = Map<Text, F64>(), usual = Map<Text, F64>()
   for (name, value) in offers {
-    past = @pasts.get(name) else []
-    mean = if past.size < 2 { 0.0 } else { past.sum() / F64(past.size) }
-    edit record = @records.get_or_insert(name, [mean, mean, 0.0, 0.0, 0.0, 0.0])
+    alone = (List.filled(6, 0.0) + (@lone.get(name) else [])).last_items(6).sorted()[4]
+    edit record = @records.get_or_insert(name, [alone, alone, 0.0, 0.0, 0.0, 0.0])
     usual[name] = record.last_items(6).sorted()[4]
     losses[name] = cost(loss, value - truth)
     record.push(losses[name])
@@ -223,7 +221,10 @@ fn Plain.play_members(edit self, offers: [(Text, F64)], truth: F64, loss: Loss) 
   (unit, total) = @total_of(offers)
   count = F64(offers.size)
   blend = offers.sum(((name, value)) => (@logs[name] - unit).exp() * value) / total
-  if offers.size == 1 { return blend }
+  if offers is [(name, value)] {
+    @lone.get_or_insert(name, []).push(cost(loss, value - truth))
+    return blend
+  }
 
   losses = @doubt(offers, truth, loss)
   best = losses.values().min() else never

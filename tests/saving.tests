@@ -78,6 +78,26 @@ test "a bad record outlasts an upgrade, and a later save" {
   expect offer(edit panel, [("close", 105.0), ("wild", 1100.0)]).blend < 106.0
 }
 
+// The first release with retiring wrote this, after n had joined a and b and then glitched alone.
+const after_lone_glitch =
+  `{"loss":"squared","weights":{"tuner":{"horizon":100,"total_gap":5,"last_gap":12,"peak":3,`
+    + `"settled_gap":5,"quiet_rounds_left":30},"logs":{"a":0.6931471805599,`
+    + `"b":-30.032081003595167,"n":0}},"rounds_opened":3,"pending":[],"rounds_scored":3,`
+    + `"blend_loss":1000010,"tallies":{"a":{"rounds":2,"loss":2,"blend_loss":10},`
+    + `"b":{"rounds":2,"loss":50,"blend_loss":10},"n":{"rounds":2,"loss":1000000,`
+    + `"blend_loss":1000001}},"records":{"a":{"losses":[0,0,0,0,1,1]},"b":{"losses":[0,0,0,0,25,`
+    + `25]}},"planner":{"levels":[],"scale":"plain","memory":{"rounds":[{"blend":103,`
+    + `"truth":100,"lineup":0},{"blend":101,"truth":100,"lineup":0},{"blend":1100,"truth":100,`
+    + `"lineup":1}],"lineups":[["a","b"],["n"]]},"tallies":[]},"retired_totals":{"rounds":0,`
+    + `"blend_loss":0}}`
+
+test "a glitch in a round alone isn't a bad record after an upgrade either" {
+  var panel = json.decode<Panel>(after_lone_glitch)
+  offers: List<(Text, F64)> = [("a", 110.0), ("b", 120.0), ("n", 100.0)]
+  _ = play(edit panel, offers, 100.0)
+  expect offer(edit panel, offers).blend < 100.1
+}
+
 test "a copy that contradicts itself is refused" {
   (sound, damaged) = each(
     // The blend of round 2 is outside its predictions.
