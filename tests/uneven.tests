@@ -61,3 +61,42 @@ test "a far better predictor that comes once a week doesn't unsettle the other d
 
   expect total / (50.0 * 1400.0) < 3.4
 }
+
+type Rival = bo | cy | di
+type Hardness = Int where -20 <= it <= 20
+type Wildness = Int where 0 <= it <= 9
+type Best = away | close | exact
+
+// A kind of round. The best predictor misses by up to one unit, and a rival by three or far more.
+data Job { hardness: Hardness, best: Best, first: Rival, others: List<Rival>, wildness: Wildness }
+
+fn Job.unit(self) -> F64 { 10.0.powi(@hardness) }
+
+fn Job.offers(self) -> List<(Text, F64)> {
+  misses = [3.0, 4.0, 5.0 * 10.0.powi(@wildness)]
+  rivals = ([@first] + @others).map(rival => (copy rival.name, @unit() * misses[Int(rival)]))
+  match @best {
+    :away => rivals
+    :close => rivals + [("best", @unit())]
+    :exact => rivals + [("best", 0.0)]
+  }
+}
+
+// The jobs take turns. In the last 50 of 200, the blend has to be close to the best predictor.
+fn expect_best_to_lead(loss: Loss, jobs: [Job]) {
+  var panel = Panel.new(loss)
+  for turn in 0..200 {
+    for job in jobs {
+      blend = play(edit panel, job.offers(), 0.0)
+      if turn >= 150 and job.best != :away { expect blend / job.unit() < 1.5 }
+    }
+  }
+}
+
+test "a predictor that always wins leads, however hard the rounds that it sits out" (
+  loss: Loss,
+  own: Job,
+  others: [Job; 2],
+) {
+  expect_best_to_lead(loss, [own] + others.map(job => Job { ..job, best: :away }))
+}
