@@ -4,8 +4,7 @@
 // then only the latest round tells them apart.
 
 import json { Json }
-import ./blending { max_magnitude }
-import ./scoring { Loss, Tally, no_rounds }
+import ./scoring { Loss, PastLoss, Tally, max_loss, no_rounds }
 
 // A longer record would keep a mended predictor waiting, and a shorter one would let a few lucky
 // rounds clear it.
@@ -13,10 +12,6 @@ const record_size = 6
 
 // One miss is far worse than another if it's over this many times as large.
 const far_worse = 3.0
-
-const max_loss = (2.0 * max_magnitude) * (2.0 * max_magnitude)
-
-type PastLoss = F64 where 0.0 <= it <= max_loss
 
 pub type Record {
   // The oldest loss is first. A round from before the record began counts as 0.

@@ -475,7 +475,7 @@ fn reweigh(
   names = weights.counted(predictions)
   losses = names.map(name => loss.of(predictions[name], truth))
   leaders = weights.leaders(names)
-  weights.learn(names, doubting.review(edit records, tallies, names, losses, leaders, loss))
+  weights.learn(names, doubting.review(edit records, tallies, names, losses, leaders, loss), loss)
   if names.size == predictions.size { return }
   var newcomers = Map<Text, F64>()
   for name, value in predictions {
@@ -577,14 +577,16 @@ pub fn Panel.retire(edit self, name: Str) fails Refusal {
   claim if fails { fails :not_a_member(named) and named == name }
   claim if succeeds {
     not (@tallies.has(name) or @weights.logs.has(name) or @records.has(name))
+      and not @weights.forms.has(name)
   }
 
-  // The other members keep their order, tallies, weights and records.
+  // The other members keep their order, tallies, weights, forms and records.
   claim identical(@tallies.keys(), before.tallies.keys().filter(other => other != name))
   claim every other: Text {
     if other != name {
       identical(@tally(other), before.tally(other))
         and identical(@weights.logs.get(other), before.weights.logs.get(other))
+        and identical(@weights.forms.get(other), before.weights.forms.get(other))
         and identical(@records.get(other), before.records.get(other))
     }
   }

@@ -1,7 +1,7 @@
 // Measures predictions against the truth, and keeps the totals.
 
 import math
-import ./blending { is_usable }
+import ./blending { is_usable, max_magnitude }
 
 // How much a miss costs. Squared loss punishes large misses most, and suits forecasts of a mean.
 pub type Loss = squared | absolute
@@ -18,6 +18,10 @@ pub fn Loss.of(self, prediction: F64, truth: F64) -> F64 {
     :absolute => miss
   }
 }
+
+pub const max_loss = (2.0 * max_magnitude) * (2.0 * max_magnitude)
+
+pub type PastLoss = F64 where 0.0 <= it <= max_loss
 
 // Whether a number could be a sum of losses.
 pub fn is_total(sum: F64) -> Bool { sum >= 0.0 and sum.is_finite() }

@@ -32,7 +32,7 @@ const luck_over_best = 5.0
 const max_luck_growth = 1.25
 
 // How many rounds of small losses are taken for a quiet spell, and not for a change of scale.
-const max_quiet_rounds = 30
+pub const max_quiet_rounds = 30
 
 type QuietRounds = Int where 0 <= it <= max_quiet_rounds
 
@@ -92,8 +92,12 @@ fn log_of_sum(a: F64, b: F64) -> F64 { max(a, b) + (1.0 + (-(a - b).abs()).exp()
 
 // The inverse of the learning rate. It's 0 until there have been gaps, and until then the panel
 // follows the last round's winner. The logarithm is what it costs to move to a new leader.
+pub fn temperature_for(total_gap: F64, predictors: Size, horizon: Horizon) -> F64 {
+  total_gap / (F64(predictors) * F64(horizon)).ln()
+}
+
 fn Tuner.temperature(self, predictors: Size) -> F64 {
-  @total_gap / (F64(predictors) * F64(@horizon)).ln()
+  temperature_for(@total_gap, predictors, @horizon)
 }
 
 // Adjusts the rate for a round, given its shares before and after weight was shared back, and its

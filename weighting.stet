@@ -3,13 +3,20 @@
 import json { Json }
 import math
 import ./blending { Share }
+import ./scoring { Loss }
 import ./tuning { Horizon, Tuner }
+import ./winning { Form, Win }
 
 // Weights are kept as logarithms. A round may have only members that have fallen far behind, and
 // their plain weights would all have underflowed to 0.
 type LogWeight = F64 where it.is_finite()
 
-pub type Weights { tuner: Tuner, pub readonly logs: Map<Text, LogWeight> }
+// Copies from earlier releases have no forms.
+pub type Weights {
+  tuner: Tuner,
+  pub readonly logs: Map<Text, LogWeight>,
+  pub readonly forms: Map<Text, Form> = Map(),
+}
 
 pub Weights is Json
 
@@ -59,7 +66,7 @@ fn Weights.logs_of(self, names: [Text]) -> List<F64> { names.map(name => @logs.g
 // Shares a little weight back, and shrinks each predictor's by its loss. Those who took part keep
 // the total that they had between them, so an abstainer's part of the whole doesn't change either.
 // If none of them is a member yet, each starts with the mean weight of the panel's members.
-pub fn Weights.learn(edit self, names: [Text], losses: [F64]) {
+pub fn Weights.learn(edit self, names: [Text], losses: [F64], loss: Loss) {
   require names.size == losses.size, names.size > 0
 
   claim names.all(name => @logs.has(name))
@@ -67,13 +74,16 @@ pub fn Weights.learn(edit self, names: [Text], losses: [F64]) {
     names.has(name) or identical(@logs.get(name), (old @logs).get(name))
   }
 
-  before = if @logs.is_empty() or names.any(name => @logs.has(name)) {
+  var logs = if @logs.is_empty() or names.any(name => @logs.has(name)) {
     @logs_of(names)
   } else {
     List.filled(names.size, log_of_mean(@logs.map((_, log) => F64(log))))
   }
 
-  logs = relearned(edit @tuner, before, losses)
+  if winning.observe(edit @forms, names, losses, @tuner.horizon) is some(win) {
+    logs = relearned(edit @tuner, logs, losses, win, loss)
+  }
+
   for at, name in names { @logs[name] = logs[at] }
 }
 
@@ -103,26 +113,28 @@ pub fn Weights.admit(edit self, newcomers: Map<Text, F64>, members: [Text], loss
   }
 }
 
-// Drops a member's weight. The others aren't scaled up, since rounding would change their blends.
+// Drops a member's weight and form. The others aren't scaled up, since rounding would change their
+// blends.
 pub fn Weights.forget(edit self, name: Str) {
-  claim not @logs.has(name) and @is_tuned_like(old self)
+  claim not (@logs.has(name) or @forms.has(name)) and @is_tuned_like(old self)
   claim every other: Text {
-    other == name or identical(@logs.get(other), (old @logs).get(other))
+    if other != name {
+      identical(@logs.get(other), (old @logs).get(other))
+        and identical(@forms.get(other), (old @forms).get(other))
+    }
   }
 
   @logs.swap_remove(name)
+  @forms.swap_remove(name)
 }
 
 pub spec fn Weights.is_tuned_like(self, other: Weights) -> Bool { identical(@tuner, other.tuner) }
 
-fn relearned(edit tuner: Tuner, logs: [F64], losses: [F64]) -> List<F64> {
+fn relearned(edit tuner: Tuner, logs: [F64], losses: [F64], win: Win, loss: Loss) -> List<F64> {
   require logs.size == losses.size, losses.size > 0
 
   best = losses.min() else never
-  excesses = losses.map(loss => loss - best)
-
-  // A tie, or a lone predictor, says nothing about who is better.
-  if excesses.all(excess => excess == 0.0) { return copy logs }
+  excesses = losses.map(lost => lost - best)
 
   // Sharing comes before shrinking. The other way around, a predictor that's always off by a
   // million would keep a fixed part of every blend, and ruin it.
@@ -132,7 +144,8 @@ fn relearned(edit tuner: Tuner, logs: [F64], losses: [F64]) -> List<F64> {
   // allow(slow-guard): the call goes through the same lists several times anyway
   tuner.observe(shares, shared, excesses, best)
   total_log = log_of_total(logs)
-  penalties = tuner.penalties(excesses, debt_of(total_log))
+  var penalties = tuner.penalties(excesses, debt_of(total_log))
+  win.enforce(edit penalties, excesses, tuner.horizon, loss)
   shrunk = List.filled_by(logs.size, at => shared[at].ln() - penalties[at])
   shift = total_log - log_of_total(shrunk)
   shrunk.map(log => log + shift)

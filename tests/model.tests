@@ -156,6 +156,35 @@ data Plain {
   quiet: Int = 0,
   lone: Map<Text, List<F64>> = Map(),     // The losses from rounds with no rival.
   records: Map<Text, List<F64>> = Map(),  // Those from rounds with a rival.
+  setbacks: Map<Text, List<F64>> = Map(),
+  bests: Map<Text, List<F64>> = Map(),
+}
+
+// A peak stands until it's matched or 30 more values have come, and then their largest is next.
+fn peak_of(past: [F64]) -> F64 {
+  var peak = 4e200, start = 0
+  for at, value in past {
+    if value < peak and at - start < 29 { continue }
+    peak = past[start..=at].max() else never
+    start = at + 1
+  }
+
+  peak
+}
+
+// Returns the noise that a round's win is measured against, and then remembers the round.
+fn Plain.noise(edit self, losses: Map<Text, F64>) -> F64 {
+  ranked = losses.keys().sorted_by(name => losses[name])
+  (best, second) = (losses[ranked[0]], losses[ranked[1]])
+  hardness = ranked.map(name => peak_of(@bests.get(name) else []))
+  easiest = hardness.min() else never
+  setback = peak_of(@setbacks.get(ranked[0]) else []) * min(max(easiest, second) / hardness[0], 1.0)
+  for name, lost in losses {
+    @setbacks.get_or_insert(name, []).push(lost - best)
+    @bests.get_or_insert(name, []).push(best)
+  }
+
+  max(setback, best)
 }
 
 fn Plain.play(edit self, offers: [(Text, F64)], truth: F64, loss: Loss) -> F64 {
@@ -189,6 +218,8 @@ fn Plain.mean_log(self) -> F64 {
 fn Plain.retire(edit self, name: Str) {
   @logs.swap_remove(name)
   @lone.swap_remove(name)
+  @setbacks.swap_remove(name)
+  @bests.swap_remove(name)
   @records.swap_remove(name)
 }
 
@@ -253,12 +284,19 @@ fn Plain.play_members(edit self, offers: [(Text, F64)], truth: F64, loss: Loss) 
   @settled = @gaps.clamp(@settled - @settled / @horizon, 1.05 * @settled)
 
   rate = (count * @horizon).ln() / @gaps
-  kept = entries.sum(entry => entry.shrunk_log(rate).exp())
-  for at, (name, _) in offers {
-    @logs[name] = entries[at].shrunk_log(rate) + unit + (total / kept).ln()
-  }
-
+  logs = logs_after_win(entries, rate, (count * @horizon).ln() / @horizon / @noise(losses), loss)
+  kept = logs.sum(log => log.exp())
+  for at, (name, _) in offers { @logs[name] = logs[at] + unit + (total / kept).ln() }
   blend
+}
+
+fn logs_after_win(entries: [Entry], rate: F64, winners_rate: F64, loss: Loss) -> List<F64> {
+  second = entries.sorted_by(entry => entry.excess)[1]
+  lift = max(second.shrunk_log(rate) - second.beaten_log(winners_rate, loss), 0.0)
+  entries.map(entry => {
+    lowered = entry.shrunk_log(rate) - if entry.excess > 0.0 { lift } else { 0.0 }
+    min(lowered, entry.beaten_log(winners_rate, loss))
+  })
 }
 
 // The depth is minus the logarithm of its round's total weight.
@@ -267,6 +305,16 @@ data Entry { share: F64, shared: F64, excess: F64, depth: F64 }
 fn gap_of(entries: [Entry], rate: F64) -> F64 {
   mix = -entries.sum(entry => entry.shrunk_log(rate).exp()).ln() / rate
   max(entries.sum(entry => entry.share * entry.excess) - mix, 0.0)
+}
+
+fn Entry.beaten_log(self, rate: F64, loss: Loss) -> F64 {
+  divisor = if loss == :squared {
+    (1.0 + 2.0 * rate * @excess).sqrt()
+  } else {
+    1.0 + rate * @excess
+  }
+
+  (@shared / divisor).ln()
 }
 
 fn Entry.shrunk_log(self, rate: F64) -> F64 {

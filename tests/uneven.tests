@@ -1,6 +1,6 @@
 // Whether the best predictor leads when some rounds are far harder, and not everyone is in those.
 import random
-import ../helpers { play }
+import ../helpers { offer, play }
 import ../panel { Loss, Panel }
 
 // Returns the highest weekday blend from week 11 on.
@@ -72,9 +72,13 @@ data Job { hardness: Hardness, best: Best, first: Rival, others: List<Rival>, wi
 
 fn Job.unit(self) -> F64 { 10.0.powi(@hardness) }
 
+fn Job.rivals(self) -> List<Rival> {
+  Rival.all.filter(rival => rival == @first or @others.has(rival))
+}
+
 fn Job.offers(self) -> List<(Text, F64)> {
   misses = [3.0, 4.0, 5.0 * 10.0.powi(@wildness)]
-  rivals = ([@first] + @others).map(rival => (copy rival.name, @unit() * misses[Int(rival)]))
+  rivals = @rivals().map(rival => (copy rival.name, @unit() * misses[Int(rival)]))
   match @best {
     :away => rivals
     :close => rivals + [("best", @unit())]
@@ -82,13 +86,21 @@ fn Job.offers(self) -> List<(Text, F64)> {
   }
 }
 
-// The jobs take turns. In the last 50 of 200, the blend has to be close to the best predictor.
+// The jobs take turns. In the last 50 of 200, the best predictor has to have most of each blend.
+// The blend has to be close to it too, unless a rival can be lent weight by one that's away.
 fn expect_best_to_lead(loss: Loss, jobs: [Job]) {
   var panel = Panel.new(loss)
   for turn in 0..200 {
     for job in jobs {
-      blend = play(edit panel, job.offers(), 0.0)
-      if turn >= 150 and job.best != :away { expect blend / job.unit() < 1.5 }
+      if turn >= 150 and job.best != :away {
+        probe = job.offers().map(((name, _)) => (copy name, if name == "best" { 1.0 } else { 0.0 }))
+        expect offer(edit panel, probe).blend > 0.9
+        if jobs.all(other => other.rivals().all(rival => job.rivals().has(rival))) {
+          expect offer(edit panel, job.offers()).blend / job.unit() < 1.5
+        }
+      }
+
+      _ = play(edit panel, job.offers(), 0.0)
     }
   }
 }
