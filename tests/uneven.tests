@@ -62,6 +62,16 @@ test "a far better predictor that comes once a week doesn't unsettle the other d
   expect total / (50.0 * 1400.0) < 3.4
 }
 
+test "the best predictor leads the small jobs, though it also takes large ones" {
+  var panel = Panel.new(each(Loss.all))
+  for _ in 0..20 { _ = play(edit panel, [("s", 12.0), ("c", 13.0)], 10.0) }
+  for job in 1..=2000 {
+    _ = play(edit panel, [("a", 1010.0), ("c", 1300.0)], 1000.0)
+    blend = play(edit panel, [("a", 10.1), ("s", 12.0), ("c", 13.0)], 10.0)
+    if job >= 50 { expect blend < 10.5 }
+  }
+}
+
 type Rival = bo | cy | di
 type Hardness = Int where -20 <= it <= 20
 type Wildness = Int where 0 <= it <= 9
