@@ -97,17 +97,22 @@ fn Job.offers(self) -> List<(Text, F64)> {
 }
 
 // The jobs take turns. In the last 50 of 200, the best predictor has to have most of each blend.
-// The blend has to be close to it too, unless a rival can be lent weight by one that's away.
 fn expect_best_to_lead(loss: Loss, jobs: [Job]) {
   var panel = Panel.new(loss)
+
+  // Everyone starts level, and then the rivals have a head start.
+  _ = play(edit panel, Rival.all.map(rival => (copy rival.name, 0.0)) + [("best", 0.0)], 0.0)
+  for _ in 0..5 {
+    for job in jobs {
+      _ = play(edit panel, Job { ..job, best: :away }.offers(), 0.0)
+    }
+  }
+
   for turn in 0..200 {
     for job in jobs {
       if turn >= 150 and job.best != :away {
         probe = job.offers().map(((name, _)) => (copy name, if name == "best" { 1.0 } else { 0.0 }))
         expect offer(edit panel, probe).blend > 0.9
-        if jobs.all(other => other.rivals().all(rival => job.rivals().has(rival))) {
-          expect offer(edit panel, job.offers()).blend / job.unit() < 1.5
-        }
       }
 
       _ = play(edit panel, job.offers(), 0.0)
@@ -121,4 +126,43 @@ test "a predictor that always wins leads, however hard the rounds that it sits o
   others: [Job; 2],
 ) {
   expect_best_to_lead(loss, [own] + others.map(job => Job { ..job, best: :away }))
+}
+
+test "the weekday blend is close to the best predictor, however poor the others are" (
+  loss: Loss,
+  wildness: [Wildness; 3],
+  weekend: (Rival, Rival, Rival),
+) {
+  rivals = Rival.all.map(rival => {
+    (copy rival.name, 100.0 + F64(3 + Int(rival)) * 1000.0.powi(wildness[Int(rival)]))
+  })
+
+  poor = [weekend.0, weekend.1, weekend.2].map(rival => rivals[Int(rival)])
+  expect worst_weekday(loss, 100, rivals + [("best", 101.0)], poor) < 101.5
+}
+
+type Run = Int where 1 <= it <= 8
+
+test "a predictor that always wins leads, however hard the rounds that its rivals sit out" (
+  loss: Loss,
+  runs: [(Job, Run); 3],
+) {
+  expect_best_to_lead(loss, runs.flat_map(((job, count)) => List.filled(count, job)))
+}
+
+test "winning any number of harder rounds doesn't let a wild predictor's lucky round count" (
+  loss: Loss,
+  wins: Run,
+  wildness: Wildness,
+) {
+  miss = 50.0 * 10.0.powi(wildness)
+  var panel = Panel.new(loss)
+  sound: List<(Text, F64)> = [("leader", 1.0), ("close", 5.0)]
+  for _ in 0..50 { _ = play(edit panel, sound + [("wild", 100.0 * miss)], 0.0) }
+  for _ in 0..5 * wins {
+    _ = play(edit panel, [("wild", miss), ("wilder", 2.0 * miss)], 0.0)
+  }
+
+  _ = play(edit panel, sound + [("wild", 0.0)], 0.0)
+  expect offer(edit panel, [("close", 0.0), ("wild", 1.0)]).blend < 0.5
 }
