@@ -13,12 +13,20 @@ const record_size = 6
 // One miss is far worse than another if it's over this many times as large.
 const far_worse = 3.0
 
+// This many good rounds would clear a record, if no harder ones came between.
+const enough_flukes = record_size - 1
+
+type Flukes = List<PastLoss> where it.size <= enough_flukes
+
 pub type Record {
   // The oldest loss is first. A round from before the record began counts as 0.
   losses: [PastLoss; record_size],
 
   // Until its member first wins or loses a round, a record has its ties and its rounds alone.
   is_provisional: Bool = false,
+
+  // Its smallest losses that looked like luck since it last did far worse than a rival, in order.
+  flukes: Flukes = [],
 }
 
 pub Record is Json
@@ -54,6 +62,18 @@ fn Record.usual(self) -> F64 {
   second
 }
 
+// Returns a loss that the member has kept to too often for luck, if there is one.
+fn Record.repeated(self) -> F64? { @flukes.get(enough_flukes - 1) }
+
+// A loss over the bar is far worse than a rival's.
+fn Record.note_luck(edit self, showing: Showing, bar: F64) {
+  if showing.loss > bar {
+    @flukes.clear()
+  } else if showing.expected() > bar {
+    @flukes = (@flukes + [PastLoss(showing.loss)]).sorted().first_items(enough_flukes)
+  }
+}
+
 // Adds a round's losses to its members' records, and returns those that the weights should learn
 // from. The tallies are from before the round.
 pub fn review(
@@ -77,11 +97,20 @@ pub fn review(
     }
 
     if record.is_provisional { record = Record.assuming(record.usual()) }
-    showings.push(Showing { loss: losses[at], usual: record.usual(), is_leading: leaders[at] })
+    showings.push(Showing {
+      loss: losses[at],
+      usual: record.usual(),
+      is_leading: leaders[at],
+      repeated: record.repeated(),
+    })
+
     record.add(losses[at])
   }
 
-  if is_tie { copy losses } else { doubted_losses(showings, loss) }
+  if is_tie { return copy losses }
+  bar = proven(showings) * loss.of(far_worse, 0.0)
+  for at, showing in showings { records[names[at]].note_luck(showing, bar) }
+  doubted_losses(showings, loss)
 }
 
 pub fn forget(edit records: Map<Text, Record>, name: Str) {
@@ -94,17 +123,27 @@ pub fn forget(edit records: Map<Text, Record>, name: Str) {
 }
 
 // A member of a round that's being scored. It leads if nobody in the round has more weight.
-data Showing { loss: F64, usual: F64, is_leading: Bool }
+data Showing { loss: F64, usual: F64, is_leading: Bool, repeated: F64? = none }
+
+// A usual loss may be from harder rounds than this one. If so, the member keeps doing far better.
+fn Showing.expected(self) -> F64 { min(@usual, @repeated else @usual) }
+
+// The smallest loss that some member keeps to, both usually and in this round.
+fn proven(showings: [Showing]) -> F64 {
+  var least = F64.infinity()
+  for showing in showings { least = min(least, max(showing.loss, showing.usual)) }
+  least
+}
 
 // A member is doubted if its usual miss is far worse than both what some rival usually misses by
 // and what that rival just did. A round that's far better than its usual one is put down to luck.
 //
 // A leader is never doubted, or an old mishap could hand its weight to someone who sat that out.
 fn doubted_losses(showings: [Showing], loss: Loss) -> List<F64> {
-  proven = showings.map(showing => max(showing.loss, showing.usual)).min() else return []
+  rival = proven(showings)
   showings.map(showing => {
-    credible = showing.usual / loss.of(far_worse, 0.0)
-    is_doubted = not showing.is_leading and credible > proven
+    credible = showing.expected() / loss.of(far_worse, 0.0)
+    is_doubted = not showing.is_leading and credible > rival
     if is_doubted { max(showing.loss, credible) } else { showing.loss }
   })
 }

@@ -37,3 +37,19 @@ test "nobody is doubted unless a rival is far better, both usually and in this r
 test "a leader isn't doubted" {
   expect doubted_losses([leading(0.0, 900.0), behind(1.0, 1.0)], :squared) == [0.0, 1.0]
 }
+
+// Returns the loss that a is taken to have had, beside a leader.
+fn taken_as(edit records: Map<Text, Record>, own: F64, rival: Text, rivals: F64) -> F64 {
+  review(edit records, Map(), ["a", rival], [own, rivals], [false, true], :absolute)[0]
+}
+
+test "five flukes are believed though harder rounds come between, until it does far worse" {
+  var records = Map<Text, Record>()
+  for expected in [30.0, 30.0, 30.0, 30.0, 30.0, 1.0] {
+    for _ in 0..2 { _ = taken_as(edit records, 90.0, "large", 100.0) }
+    expect taken_as(edit records, 1.0, "small", 2.0) == expected
+  }
+
+  _ = taken_as(edit records, 7.0, "small", 2.0)
+  expect taken_as(edit records, 1.0, "small", 2.0) == 30.0
+}

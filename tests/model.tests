@@ -156,6 +156,7 @@ data Plain {
   quiet: Int = 0,
   lone: Map<Text, List<F64>> = Map(),     // The losses from rounds with no rival.
   records: Map<Text, List<F64>> = Map(),  // Those from rounds with a rival.
+  flukes: Map<Text, List<F64>> = Map(),
   setbacks: Map<Text, List<F64>> = Map(),
   bests: Map<Text, List<F64>> = Map(),
 }
@@ -218,6 +219,7 @@ fn Plain.mean_log(self) -> F64 {
 fn Plain.retire(edit self, name: Str) {
   @logs.swap_remove(name)
   @lone.swap_remove(name)
+  @flukes.swap_remove(name)
   @setbacks.swap_remove(name)
   @bests.swap_remove(name)
   @records.swap_remove(name)
@@ -241,11 +243,18 @@ fn Plain.doubt(edit self, offers: [(Text, F64)], truth: F64, loss: Loss) -> Map<
   }
 
   far = cost(loss, 3.0)
-  Map.of(offers, ((name, _)) => {
+  var taken = Map<Text, F64>()
+  for name, own in losses {
+    edit flukes = @flukes.get_or_insert(name, [])
+    expected = min(usual[name], flukes.sorted().get(4) else usual[name])
     is_behind = losses.any((rival, _) => @logs[rival] > @logs[name])
-    is_far_worse = losses.any((rival, lost) => usual[name] > far * max(lost, usual[rival]))
-    (copy name, max(losses[name], if is_behind and is_far_worse { usual[name] / far } else { 0.0 }))
-  })
+    is_far_worse = losses.any((rival, lost) => expected > far * max(lost, usual[rival]))
+    taken[name] = max(own, if is_behind and is_far_worse { expected / far } else { 0.0 })
+    if is_far_worse { flukes.push(own) }
+    if losses.any((rival, lost) => own > far * max(lost, usual[rival])) { flukes.clear() }
+  }
+
+  taken
 }
 
 fn Plain.play_members(edit self, offers: [(Text, F64)], truth: F64, loss: Loss) -> F64 {

@@ -210,7 +210,7 @@ test "a copy with any one or two numbers damaged is refused, or works" {
 
 test "a copy with records is refused or works, with any one number damaged or its records huge" {
   saved = json.encode(busy_panel())
-  damaged = with_numbers(saved, [(each(0..20), each(extremes))])
+  damaged = with_numbers(saved, [(each(0..32), each(extremes))])
   (before, rest) = damaged.cut_text(`"losses":[`)
   (_, after) = (rest else never).cut(']')
   losses = List.filled(6, each(extremes)).join(",")

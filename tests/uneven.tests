@@ -72,6 +72,16 @@ test "the best predictor leads the small jobs, though it also takes large ones" 
   }
 }
 
+test "the best predictor leads in the end, though one that it never meets has all the weight" {
+  var panel = Panel.new(:absolute)
+  for turn in 0..1000 {
+    _ = play(edit panel, [("holder", 4.0), ("rival", 500.0)], 0.0)
+    if turn < 5 { continue }
+    blend = play(edit panel, [("rival", 5.0), ("best", 1.0)], 0.0)
+    if turn >= 300 { expect blend < 1.5 }
+  }
+}
+
 type Rival = bo | cy | di
 type Hardness = Int where -20 <= it <= 20
 type Wildness = Int where 0 <= it <= 9
