@@ -72,7 +72,7 @@ test "the blend beats both of two predictors that err on opposite sides" {
 // README.md gives these figures.
 test "a plain average beats the blend of independent predictors that differ a little" {
   rounds = 1000
-  runs = 20
+  runs = 50
   var blend_loss = 0.0, average_loss = 0.0
   for seed in 0..runs {
     var panel = Panel.new(), rng = random.new(u64(seed))
