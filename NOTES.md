@@ -1,7 +1,7 @@
 # Notes
 
 ## Open questions
-None.
+- Should a member have a separate weight for each kind of round? Today it has one, and rule 3 keeps a winner from taking an abstainer's. So if x is wild beside a on weekdays, and gets weight back at weekends from a better y that a never meets, a leads as rule 17 says, but x's small share can still spoil Monday's blend. README.md gives this as a limit.
 
 ## Rules that must always hold
 1. The blend is never below the lowest prediction that I offered, or above the highest.
@@ -20,6 +20,7 @@ None.
 14. A retired member stays out of the report until I offer its name again and that round is scored. Nothing from its past then counts in its weight or its tally.
 15. Retiring a member changes no other member's tally, and neither the rounds scored nor the blend's total loss.
 16. The next round of just the remaining members gets exactly the blend and the bounds that it would have got if I hadn't retired anyone.
+17. A predictor that keeps clearly beating the others in its rounds comes to lead their blend, and keeps that lead, however much harder the rounds are that it or they sit out.
 
 ## Other rules
 - Rounds are numbered from 1, and a panel never uses a number twice.
@@ -31,6 +32,7 @@ None.
 - The last member may be retired too. The report then has the panel's totals and no members.
 - Lineups go by name, so once a retired name is a member again, the remembered rounds that it was in count toward its lineups' bounds.
 - A record is "far worse" (rule 7) if its usual miss over the last six rounds is more than three times a rival's. So a predictor that mends waits five rounds longer to come back, and so does one that glitched twice in six rounds.
+- In a copy from an earlier release, a member that has no record is first judged by how much more than the blend it lost, on average.
 - Rule 7 protects only those who predicted in the lucky round, since an abstainer's weight can't move (rule 3). At a low rate, a predictor that's ten times worse can pass one that's away and far behind, and a lucky round can help it to.
 - Weight is shared back only among those who predicted in a round, so an abstainer neither pays nor collects.
 - A round with one member, or in which all of them lose the same, is tallied but moves no weight among them, and doesn't go in their records. Nor does a round on trial. Until a member first wins or loses a round, its usual miss is taken from its last six ties and rounds alone.
