@@ -76,7 +76,7 @@ With or without levels, a panel remembers the last 100 rounds that it scored. A 
 
 ## How it learns
 The blend is the weighted mean of the members' predictions. Scoring moves weight only among the round's members, in five steps:
-1. Luck is discounted. A member's usual miss is the second largest of its last six. If that's over three times both a rival's usual miss and that rival's miss in this round, the member is taken to have missed by at least a third of it, unless it has the most weight in the round. So one that has mended is believed from its sixth good round. So is one whose usual miss comes from harder rounds, however many of those come between: after five rounds that looked like luck, a miss that it kept to in five of them counts as its usual one, until it next does far worse than a rival. Tallies always have the real loss.
+1. Luck is discounted. A member's usual miss is the second largest of its last six. If that's over three times both a rival's usual miss and that rival's miss in this round, the member is taken to have missed by at least a third of it, unless it has the most weight in the round. So one that has mended is believed from its sixth good round. So is one whose usual miss comes from harder rounds, however many of those come between: a smaller miss that it has kept to in five rounds where someone looked lucky counts as its usual one, until it next does far worse than a rival. Tallies always have the real loss.
 2. One part in `horizon` of their weight is shared out evenly, so that a former leader can recover.
 3. The rate is tuned as in AdaHedge, with a fading memory and a limit on what one freak round counts for. It stays low enough that a useless predictor seldom gains much by luck, and it recovers from a run of huge losses even if some predictors are broken. It outlasts a quiet spell of up to 30 rounds, and takes a longer one for a change of scale. tuning.stet has the details.
 4. Each weight is multiplied by e^(−rate × loss), and they're scaled back to the total that they had. Where that factor is too small for a float, the weights are still kept in order of loss, and losing to a member that's far behind itself costs roughly what their two losses would together.

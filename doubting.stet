@@ -25,7 +25,8 @@ pub type Record {
   // Until its member first wins or loses a round, a record has its ties and its rounds alone.
   is_provisional: Bool = false,
 
-  // Its smallest losses that looked like luck since it last did far worse than a rival, in order.
+  // Its smallest losses, in order, in rounds where someone looked lucky. They only go back to when
+  // it last did far worse than a rival.
   flukes: Flukes = [],
 }
 
@@ -65,13 +66,13 @@ fn Record.usual(self) -> F64 {
 // Returns a loss that the member has kept to too often for luck, if there is one.
 fn Record.repeated(self) -> F64? { @flukes.get(enough_flukes - 1) }
 
-// A loss over the bar is far worse than a rival's.
-fn Record.note_luck(edit self, showing: Showing, bar: F64) {
-  if showing.loss > bar {
-    @flukes.clear()
-  } else if showing.expected() > bar {
-    @flukes = (@flukes + [PastLoss(showing.loss)]).sorted().first_items(enough_flukes)
+fn Record.add_fluke(edit self, loss: PastLoss) {
+  if @repeated() is some(largest) {
+    if loss >= largest { return }
+    _ = @flukes.pop()
   }
+
+  @flukes.insert(@flukes.count(earlier => earlier < loss), loss)
 }
 
 // Adds a round's losses to its members' records, and returns those that the weights should learn
@@ -108,9 +109,24 @@ pub fn review(
   }
 
   if is_tie { return copy losses }
-  bar = proven(showings) * loss.of(far_worse, 0.0)
-  for at, showing in showings { records[names[at]].note_luck(showing, bar) }
+  note_luck(edit records, names, showings, loss)
   doubted_losses(showings, loss)
+}
+
+// A round that looks like luck counts for everyone who did well in it. Otherwise a member could be
+// believed sooner than a better one, just for having been doubted sooner.
+fn note_luck(edit records: Map<Text, Record>, names: [Text], showings: [Showing], loss: Loss) {
+  require showings.size == names.size
+
+  bar = proven(showings) * loss.of(far_worse, 0.0)
+  has_luck = showings.any(showing => showing.loss <= bar < showing.expected())
+  for at, showing in showings {
+    if showing.loss > bar {
+      records[names[at]].flukes.clear()
+    } else if has_luck {
+      records[names[at]].add_fluke(showing.loss)
+    }
+  }
 }
 
 pub fn forget(edit records: Map<Text, Record>, name: Str) {

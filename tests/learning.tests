@@ -114,6 +114,18 @@ test "of two predictors, the one that always lost more counts for less" (
   }
 }
 
+test "the one that always lost more isn't believed sooner for having been doubted sooner" {
+  var panel = Panel.new(horizon: 1)
+  others = [3.0, 0.0, 3.0, 0.0, 0.0, 1.0, 0.0, 0.0, 0.0, 0.0]
+  better = [0.0, 0.0, 1.0, 1.0, 4.0, 0.0, 4.0, 0.0, 0.0, 0.0]
+  worse = [4.0, 4.0, 3.0, 3.0, 9.0, 1.0, 9.0, 1.0, 1.0, 1.0]
+  for at, other in others {
+    _ = play(edit panel, [("other", other), ("better", better[at]), ("worse", worse[at])], 0.0)
+  }
+
+  expect offer(edit panel, [("better", 0.0), ("worse", 1.0)]).blend < 0.001
+}
+
 test "a truth that comes late teaches the same as one that comes at once" {
   var prompt = seasoned(), late = seasoned()
   for n in 0..20 {

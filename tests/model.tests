@@ -243,15 +243,22 @@ fn Plain.doubt(edit self, offers: [(Text, F64)], truth: F64, loss: Loss) -> Map<
   }
 
   far = cost(loss, 3.0)
-  var taken = Map<Text, F64>()
+  var taken = Map<Text, F64>(), sound = List<Text>(), has_luck = false
   for name, own in losses {
-    edit flukes = @flukes.get_or_insert(name, [])
-    expected = min(usual[name], flukes.sorted().get(4) else usual[name])
+    expected = min(usual[name], (@flukes.get(name) else []).sorted().get(4) else usual[name])
     is_behind = losses.any((rival, _) => @logs[rival] > @logs[name])
     is_far_worse = losses.any((rival, lost) => expected > far * max(lost, usual[rival]))
     taken[name] = max(own, if is_behind and is_far_worse { expected / far } else { 0.0 })
-    if is_far_worse { flukes.push(own) }
-    if losses.any((rival, lost) => own > far * max(lost, usual[rival])) { flukes.clear() }
+    if losses.any((rival, lost) => own > far * max(lost, usual[rival])) {
+      @flukes.swap_remove(name)
+    } else {
+      sound.push(name)
+      if is_far_worse { has_luck = true }
+    }
+  }
+
+  for name in sound {
+    if has_luck { @flukes.get_or_insert(name, []).push(losses[name]) }
   }
 
   taken
