@@ -116,7 +116,7 @@ These rules are about the calls in the table above. Saving and restoring is only
 It isn't proved that a call never panics. Each call checks that weights and totals stay finite, that shares of the weight are from 0 to 1, that no bound is NaN and that a lineup's names are in order, and it panics if they aren't. Tests on extreme values set off none of those checks.
 
 ## What's only tested
-- **How the weights move.** They're compared with a plain model, and tried on simulated data with changing leaders, abstentions, newcomers, wild values, lucky guesses and quiet spells, and with runs of wrong truths while some predictors are stuck. Of two predictors, the one that always missed by over twice as much counts for less, on generated histories. On others, one that missed by ten times as much isn't put ahead of anyone in its round by luck, gains no more on those who are away than a miss of a third of its usual size would, and leads once it has mended. On drawn mixes of easy and hard rounds, one that always wins comes to have over 90% of its blends. One that's always wild stays behind the sound ones, whoever they lose to, and one glitch in a round alone makes no difference. There's no proved bound on regret.
+- **How the weights move.** They're compared with a plain model, and tried on simulated data with changing leaders, abstentions, newcomers, wild values, lucky guesses and quiet spells, and with runs of wrong truths while some predictors are stuck. Of two predictors, the one that always missed by over twice as much counts for less, on generated histories. On others, one that missed by ten times as much isn't put ahead of anyone in its round by luck, gains no more on those who are away than a miss of a third of its usual size would, and leads once it has mended. On drawn mixes of easy and hard rounds, one that always wins comes to have over half of its blends, and over 90% if it meets every other member. One that's always wild stays behind the sound ones, whoever they lose to, and one glitch in a round alone makes no difference. There's no proved bound on regret.
 - **Which levels get a bound, and its value.** They're compared with a plain model, which covers what's remembered, lineups and both scales. How often a bound holds is tried on simulated data: at level 90, it's 88% to 94% of rounds whether or not the best predictor is away, and 88% to 95% for a relative bound on large jobs and on the others.
 - **Scoring a newcomer's trial.** On generated histories, the members go on to exactly the blends that they'd have given without it, and it starts where it should, beside members or not.
 - **Weights after a retirement.** On generated histories, the others' weights in the report are the shares that they had among themselves, and they keep their order. Later weights are exactly what they'd be if the retired member had stopped predicting, and if a name that's used again were a new one, except that the retired don't count in the mean that newcomers beside no member start with.

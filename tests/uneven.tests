@@ -108,6 +108,9 @@ fn Job.offers(self) -> List<(Text, F64)> {
 
 // The jobs take turns. In the last 50 of 200, the best predictor has to have most of each blend.
 fn expect_best_to_lead(loss: Loss, jobs: [Job]) {
+  // A member that it never meets keeps sharing weight back to its rivals.
+  met = jobs.filter(job => job.best != :away).flat_map(job => job.rivals())
+  meets_all = jobs.all(job => job.rivals().all(rival => met.has(rival)))
   var panel = Panel.new(loss)
 
   // Everyone starts level, and then the rivals have a head start.
@@ -122,7 +125,7 @@ fn expect_best_to_lead(loss: Loss, jobs: [Job]) {
     for job in jobs {
       if turn >= 150 and job.best != :away {
         probe = job.offers().map(((name, _)) => (copy name, if name == "best" { 1.0 } else { 0.0 }))
-        expect offer(edit panel, probe).blend > 0.9
+        expect offer(edit panel, probe).blend > if meets_all { 0.9 } else { 0.5 }
       }
 
       _ = play(edit panel, job.offers(), 0.0)
