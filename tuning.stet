@@ -26,7 +26,7 @@ const max_scale_over_mean = 3.0
 
 // A lead of up to this many times a round's smallest loss may be luck. In simulations, less than
 // this let useless predictors in, and more made the blend slow to follow a new leader.
-const luck_over_best = 5.0
+pub const luck_over_best = 5.0
 
 // How fast luck may raise the total gap, so that a few wrong truths don't pass for noise.
 const max_luck_growth = 1.25

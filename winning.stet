@@ -7,7 +7,7 @@
 
 import json { Json }
 import ./scoring { Loss, PastLoss, max_loss }
-import ./tuning { Horizon, max_quiet_rounds }
+import ./tuning { Horizon, luck_over_best, max_quiet_rounds }
 
 type Age = Int where 0 <= it < max_quiet_rounds
 
@@ -47,9 +47,9 @@ fn Form.setback_at(self, hardness: F64) -> F64 {
   }
 }
 
-// A round's winner lost `margin` less than the runner-up did. A margin of `noise` is nothing
-// unusual.
-pub type Win { margin: F64, noise: F64 }
+// A round's winner lost `margin` less than the runner-up did. The gap takes the place of the
+// tuner's total, and so sets the rate at which this win may be believed.
+pub type Win { margin: F64, gap: F64 }
 
 // Adds a round to its members' forms, and returns its win. A tie, or a lone predictor, says nothing
 // about who is better, and has none.
@@ -76,8 +76,10 @@ pub fn observe(
   setback = winners.map(form => form.setback_at(max(easiest, runner_up))).min() else never
 
   // Being exactly right once doesn't show that there's no noise.
-  own_noise = if best > 0.0 { best } else { min(easiest, runner_up / F64(horizon)) }
-  Win { margin: runner_up - best, noise: max(setback, own_noise) }
+  luck = if best > 0.0 { luck_over_best * best } else { min(luck_over_best * easiest, runner_up) }
+
+  // The total gap is no more than it would be if the setback came in every round.
+  Win { margin: runner_up - best, gap: max(F64(horizon) * setback, luck) }
 }
 
 // Raises the rate's penalties to what this win has earned. If the runner-up's rises, so do those
@@ -85,8 +87,7 @@ pub fn observe(
 pub fn Win.enforce(self, edit penalties: [F64], excesses: [F64], horizon: Horizon, loss: Loss) {
   require penalties.size == excesses.size
 
-  // This is the rate that a horizon of gaps would give, if each were as large as the noise.
-  temperature = tuning.temperature_for(F64(horizon) * @noise, excesses.size, horizon)
+  temperature = tuning.temperature_for(@gap, excesses.size, horizon)
   runner_up = excesses.find(@margin) else panic("the win is from another round")
   lift = max(earned(@margin, temperature, loss) - penalties[runner_up], 0.0)
   for at, excess in excesses {

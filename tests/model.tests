@@ -173,8 +173,8 @@ fn peak_of(past: [F64]) -> F64 {
   peak
 }
 
-// Returns the noise that a round's win is measured against, and then remembers the round.
-fn Plain.noise(edit self, losses: Map<Text, F64>) -> F64 {
+// Returns the total gap that a round's win is measured against, and then remembers the round.
+fn Plain.winners_gap(edit self, losses: Map<Text, F64>) -> F64 {
   ranked = losses.keys().sorted_by(name => losses[name])
   (best, second) = (losses[ranked[0]], losses[ranked[1]])
   hardness = ranked.map(name => peak_of(@bests.get(name) else []))
@@ -185,7 +185,7 @@ fn Plain.noise(edit self, losses: Map<Text, F64>) -> F64 {
     @bests.get_or_insert(name, []).push(best)
   }
 
-  max(setback, best)
+  max(@horizon * setback, 5.0 * best)
 }
 
 fn Plain.play(edit self, offers: [(Text, F64)], truth: F64, loss: Loss) -> F64 {
@@ -300,7 +300,7 @@ fn Plain.play_members(edit self, offers: [(Text, F64)], truth: F64, loss: Loss) 
   @settled = @gaps.clamp(@settled - @settled / @horizon, 1.05 * @settled)
 
   rate = (count * @horizon).ln() / @gaps
-  logs = logs_after_win(entries, rate, (count * @horizon).ln() / @horizon / @noise(losses), loss)
+  logs = logs_after_win(entries, rate, (count * @horizon).ln() / @winners_gap(losses), loss)
   kept = logs.sum(log => log.exp())
   for at, (name, _) in offers { @logs[name] = logs[at] + unit + (total / kept).ln() }
   blend

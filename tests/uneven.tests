@@ -163,6 +163,12 @@ test "a predictor that always wins leads, however hard the rounds that its rival
   expect_best_to_lead(loss, runs.flat_map(((job, count)) => List.filled(count, job)))
 }
 
+test "rivals that pass weight to each other don't hold on to it" {
+  hard = Job { hardness: 1, best: :away, first: :di, others: [:bo], wildness: 1 }
+  pair = Job { hardness: 0, best: :close, first: :di, others: [], wildness: 0 }
+  expect_best_to_lead(:absolute, [hard, Job { ..pair, others: [:bo, :cy] }, pair, pair, pair])
+}
+
 test "winning any number of harder rounds doesn't let a wild predictor's lucky round count" (
   loss: Loss,
   wins: Run,
