@@ -48,6 +48,20 @@ fn retire_some(members: Int, backlog: Int, leaving: Int) {
   Console.print("retiring {leaving} of {members} members, {backlog} open at once: {took}")
 }
 
+// Scores newcomers alone, which goes through every member's weight each time.
+fn join_alone(members: Int, newcomers: Int) {
+  var forecasters = Panel.new(), rng = random.new(1)
+  _ = forecasters.open(offers(members, edit rng))
+  forecasters.score(1, 0.0)
+  started = Clock.monotonic()
+  for round in 2..newcomers + 2 {
+    _ = forecasters.open(Map<Text, F64>.of_pairs([("new {round}", 1.0)]))
+    forecasters.score(round, 0.0)
+  }
+
+  Console.print("{newcomers} newcomers alone, {members} members: {Clock.monotonic() - started}")
+}
+
 // Tries out predictors one after another, and drops each. That shouldn't make a panel grow.
 fn try_out(predictors: Int) {
   var forecasters = Panel.new()
@@ -74,5 +88,6 @@ fn main() {
 
   retire_some(members: 200_000, backlog: 1, leaving: 100)
   retire_some(members: 5, backlog: 200_000, leaving: 5)
+  join_alone(members: 200_000, newcomers: 100)
   try_out(predictors: 200_000)
 }
