@@ -54,6 +54,15 @@ test "a refusal says what was wrong" {
   expect "{Refusal.not_a_member("b")}" == "b isn't a member"
 }
 
+test "a call with two things wrong is refused for its truth, or else for the first of them" {
+  var panel = Panel.new()
+  expect panel.score(7, F64.nan()) fails :bad_truth
+  expect panel.set_levels([90, 90, 100]) fails :repeated_level(90)
+  expect panel.set_levels([100, 90, 90]) fails :bad_level(100)
+  expect offer(edit panel, [("z", F64.nan()), ("a", F64.infinity())]) fails :bad_prediction("z")
+  expect offer(edit panel, [("a", 1.0)]).round == 1
+}
+
 test "scoring charges each predictor and the blend their loss" {
   (loss, a, b, blend) = each((Loss.squared, 4.0, 64.0, 9.0), (Loss.absolute, 2.0, 8.0, 3.0))
   var panel = Panel.new(loss)

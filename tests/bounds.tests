@@ -175,6 +175,17 @@ test "a bound holds when the same round keeps coming" {
   expect level_rows(panel) == [(90, rounds - 9, rounds - 9, 0.0, 0.0)]
 }
 
+// README.md gives this as a limit.
+test "the same miss from another blend can be a rounding error above its bound" {
+  var panel = Panel.new()
+  panel.set_levels([50])
+  _ = play(edit panel, [("a", 0.1)], 0.3)
+  forecast = offer(edit panel, [("a", 0.0)])
+  expect forecast.bound(50) == 0.19999999999999998
+  panel.score(forecast.round, 0.2)
+  expect level_rows(panel) == [(50, 1, 0, 0.2 - 0.19999999999999998, 0.0)]
+}
+
 type Exponent = Int where -300 <= it <= 90
 
 // With 99 rounds remembered, level k takes the kth lowest miss. The rounds with another blend miss

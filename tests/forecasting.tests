@@ -88,6 +88,22 @@ test "a plain average beats the blend of independent predictors that differ a li
   expect (average_loss / F64(runs * rounds)).is_near(3.0, 0.1)
 }
 
+// README.md gives this figure too.
+test "offering the plain average as one more predictor nearly closes the gap to it" {
+  var total = 0.0
+  for seed in 0..50 {
+    var panel = Panel.new(), rng = random.new(u64(seed))
+    for _ in 0..1000 {
+      offers = List.filled_by(5, at => ("m{at}", 100.0 + 3.0 * rng.normal()))
+      _ = play(edit panel, offers + [("average", offers.sum(offer => offer.1) / 5.0)], 100.0)
+    }
+
+    total += panel.report().blend_loss
+  }
+
+  expect total / (50.0 * 1000.0) < 2.0
+}
+
 test "predictors that take turns at winning don't lure the blend into chasing them" {
   var panel = Panel.new()
   for round in 0..1000 {

@@ -58,6 +58,13 @@ test "a tie or a lone predictor moves no weight" {
   expect panel.report().members.map(member => member.weight) == before
 }
 
+test "a miss that's too small to square is a tie only under squared loss" {
+  (loss, share) = each((Loss.squared, 0.5), (Loss.absolute, 1.0))
+  var panel = Panel.new(loss)
+  _ = play(edit panel, [("a", 1e-170), ("b", 0.0)], 0.0)
+  expect weight(panel, "b") == share and weight(panel, "a") == 1.0 - share
+}
+
 test "members that are far behind an absent leader are still told apart" {
   var panel = Panel.new()
   for _ in 0..50 {

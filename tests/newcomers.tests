@@ -16,6 +16,24 @@ test "newcomers beside no member are averaged" {
   expect offer(edit panel, [("a", 10.0), ("b", 20.0)]).blend == 15.0
 }
 
+test "newcomers beside no member start at the members' mean weight, and learn from their round" {
+  var panel = Panel.new(each(Loss.all))
+  _ = play(edit panel, [("a", 100.0), ("b", 100.0)], 100.0)
+  expect play(edit panel, [("n", 100.0), ("m", 110.0)], 100.0) == 105.0
+  for (name, share) in [("a", 0.25), ("b", 0.25), ("n", 0.5), ("m", 0.0)] {
+    expect weight(panel, name).is_near(share, 1e-12)
+  }
+}
+
+// README.md gives this as a limit.
+test "a trial in which everyone ties gives even a wild newcomer a full share" {
+  var panel = Panel.new(each(Loss.all))
+  for _ in 0..100 { _ = play(edit panel, [("a", 99.0), ("b", 101.0)], 100.0) }
+  _ = play(edit panel, [("a", 0.0), ("b", 0.0), ("n", 0.0)], 0.0)
+  for name in ["a", "b", "n"] { expect weight(panel, name).is_near(1.0 / 3.0, 1e-12) }
+  expect offer(edit panel, [("a", 99.0), ("b", 101.0), ("n", 1e6)]).blend.is_near(333_400.0, 1e-6)
+}
+
 test "beating newcomers gains a member nothing on one that's away" {
   var panel = Panel.new(each(Loss.all))
   _ = play(edit panel, [("a", 100.0), ("b", 100.0)], 100.0)

@@ -83,6 +83,17 @@ test "retiring leaves the levels' tallies and the remembered lineups as they are
   expect next_bounds(panel, [("a", 100.0)]) == [(50, 130.0)]
 }
 
+// README.md gives this as a limit.
+test "a retired name that's used again gets its old lineup's bounds, and a new name doesn't" {
+  var panel = Panel.new()
+  panel.set_levels([90])
+  for _ in 0..30 { _ = play(edit panel, [("b", 1100.0)], 100.0) }
+  for _ in 0..60 { _ = play(edit panel, [("a", 100.0)], 100.0) }
+  panel.retire("b")
+  expect next_bounds(panel, [("b", 100.0)]) == [(90, -900.0)]
+  expect next_bounds(panel, [("z", 100.0)]) == [(90, 100.0)]
+}
+
 test "a rebuilt predictor doesn't inherit its name's bad record, even through a save" {
   var panel = Panel.new()
   for _ in 0..10 { _ = play(edit panel, [("a", 101.0), ("b", 1100.0)], 100.0) }

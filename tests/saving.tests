@@ -1,5 +1,5 @@
 import json
-import ../helpers { after_four_rounds, offer, play }
+import ../helpers { after_four_rounds, level_rows, member_names, offer, play, weight }
 import ../panel { Loss, Panel, Scale, Tally }
 
 // Round 1 is still open, and rounds 2 to 21 are scored.
@@ -96,6 +96,55 @@ test "a glitch in a round alone isn't a bad record after an upgrade either" {
   offers: List<(Text, F64)> = [("a", 110.0), ("b", 120.0), ("n", 100.0)]
   _ = play(edit panel, offers, 100.0)
   expect offer(edit panel, offers).blend < 100.1
+}
+
+// The first release with forms wrote this, which has every field. Round 3 is open, and c has been
+// retired from it.
+const with_forms =
+  `{"loss":"absolute","weights":{"tuner":{"horizon":100,"total_gap":0,"last_gap":1.5,`
+    + `"peak":0,"settled_gap":0,"quiet_rounds_left":30},"logs":{"a":0.6931471805599452,`
+    + `"b":-746825.6731353205,"n":-1.1102230246251565e-16},`
+    + `"forms":{"a":{"setback":{"value":4e+200,"age":1,"largest_since":0},`
+    + `"hardness":{"value":4e+200,"age":1,"largest_since":1}},"b":{"setback":{"value":4e+200,`
+    + `"age":1,"largest_since":4},"hardness":{"value":4e+200,"age":1,"largest_since":1}}}},`
+    + `"rounds_opened":3,"pending":[[3,{"predictions":{"a":102,"c":102},"blend":102,`
+    + `"bounds":[{"level":50,"value":103}],"lineup":["a","c"],"retired":["c"]}]],`
+    + `"rounds_scored":2,"blend_loss":3,"tallies":{"a":{"rounds":1,"loss":1,"blend_loss":2},`
+    + `"b":{"rounds":1,"loss":5,"blend_loss":2},"n":{"rounds":1,"loss":1,"blend_loss":1}},`
+    + `"records":{"a":{"losses":[0,0,0,0,0,1],"is_provisional":false,"flukes":[]},`
+    + `"b":{"losses":[0,0,0,0,0,5],"is_provisional":false,"flukes":[]},"n":{"losses":[0,0,0,0,0,`
+    + `1],"is_provisional":true,"flukes":[]}},"planner":{"levels":[50],"scale":"plain",`
+    + `"memory":{"rounds":[{"blend":102,"truth":100,"lineup":0},{"blend":100,"truth":101,`
+    + `"lineup":1}],"lineups":[["a","b","c","d"],["n"]]},"tallies":[[50,{"rounds":1,"held":0,`
+    + `"shortfall":3,"spare":0}]]},"retired_totals":{"rounds":2,"blend_loss":3}}`
+
+test "a copy that has every field is saved again as the same text, and carries on" {
+  var panel = json.decode<Panel>(with_forms)
+  expect json.encode(panel) == with_forms
+  panel.score(3, 103.0)
+  expect panel.report().rounds_scored == 3 and panel.report().blend_loss == 4.0
+  expect member_names(panel) == ["a", "b", "n"]
+  for (name, share) in [("a", 2.0 / 3.0), ("b", 0.0), ("n", 1.0 / 3.0)] {
+    expect weight(panel, name).is_near(share, 1e-12)
+  }
+
+  expect panel.tally("a") == Tally { rounds: 2, loss: 2.0, blend_loss: 3.0 }
+  expect level_rows(panel) == [(50, 2, 1, 3.0, 0.0)]
+}
+
+// Returns what a user is told about a copy with this damage.
+fn refusal_of(sound: Str, damaged: Str) -> Text {
+  _ = json.decode<Panel>(with_forms.replace(sound, damaged)) catch e { return "{e}" }
+  "restored"
+}
+
+test refusal_of {
+  `"peak":0`, `"peak":-1`      => `"weights.tuner.peak": must be 0.0 to 1e300`
+  `"flukes":[]`, `"flukes":3`  => `"records.*.flukes": must be a list`
+  `opened":3`, `opened":-3`    => `breaks a rule on "rounds_opened"`
+  `opened":3`, `opened":2`     => `breaks a rule on "rounds_opened" and "pending"`
+  `loss":3,`, `loss":-3,`      => `breaks a rule on "blend_loss"`
+  `"logs":{`, `"logs":{"z":0,` => `breaks a rule on "weights" and "tallies"`
 }
 
 test "a copy that contradicts itself is refused" {
