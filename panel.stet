@@ -5,6 +5,8 @@
 
 pub module
 
+part rounds, saving, terms
+
 import json { Json }
 import ./blending { is_usable, max_magnitude }
 import ./bounding
@@ -33,59 +35,6 @@ pub data Forecast { round: Int, blend: F64, bounds: List<Bound> = [] }
 // Returns the bound at one level, or none if this round has no bound there.
 pub fn Forecast.bound(self, level: Int) -> F64? {
   @bounds.first_where(bound => bound.level == level)?.value
-}
-
-// An open round, with what was recorded when it was opened.
-pub type Round {
-  pub readonly predictions: Map<Text, F64>,
-  pub readonly blend: F64,
-  pub readonly bounds: List<Bound> = [],
-
-  // It can't be worked out later, when a trial may have ended. It's none if the round was opened by
-  // a release that kept no lineups, and then the round isn't remembered.
-  lineup: Lineup?,
-
-  // Its predictors that have been retired since. Scoring leaves them out, even if a name has joined
-  // again.
-  retired: Set<Text> = Set(),
-}
-  claim not @predictions.is_empty()
-  claim every _, value in @predictions { is_usable(value) }
-  claim is_usable(@blend)
-  claim @predictions.any((_, value) => value <= @blend)
-  claim @predictions.any((_, value) => value >= @blend)
-  claim every bound in @bounds { is_usable(bound.value) }
-  claim every at in 1..@bounds.size {
-    @bounds[at - 1].level < @bounds[at].level and @bounds[at - 1].value <= @bounds[at].value
-  }
-  claim if @lineup is some(names) { names.all(name => @predictions.has(name)) }
-  claim @retired.all(name => @predictions.has(name))
-
-// Whether scoring this round would charge a predictor.
-internal spec fn Round.charges(self, name: Text) -> Bool {
-  @predictions.has(name) and not @retired.has(name)
-}
-
-internal spec fn Round.is_recorded_like(self, other: Round) -> Bool {
-  identical(@predictions, other.predictions)
-    and identical(@blend, other.blend)
-    and identical(@bounds, other.bounds)
-    and identical(@lineup, other.lineup)
-}
-
-// Returns the same round, except that it won't charge this one predictor.
-fn Round.leaving_out(take self, name: Str) -> Round {
-  claim result.is_recorded_like(old self)
-  claim every other: Text {
-    result.charges(other) == ((old self).charges(other) and other != name)
-  }
-
-  if @predictions.has(name) { @retired.add(name) }
-  self
-}
-
-spec fn Round.leaves_out(self, name: Str, earlier: Round) -> Bool {
-  earlier.leaving_out(name) returns _ and identical(self, earlier.leaving_out(name))
 }
 
 // How the blend has fared, in all and against each member. The members are in the order that they
@@ -154,91 +103,6 @@ pub type Panel {
   claim every name, _ in @tallies { @weights.logs.has(name) }
   claim every name, _ in @weights.logs { @tallies.has(name) }
   claim @planner.fits(@rounds_scored)
-
-// A panel as it's saved. A copy is refused if it breaks one of these claims, which are Panel's and
-// one more. The last can't be on Panel, since the prover doesn't follow the rounding of such large
-// sums, and as a tested claim it would block proofs about any code that edits a panel.
-//
-// Only the fields that earlier releases lacked have defaults, so that any other that's missing
-// isn't quietly reset.
-type Saved {
-  loss: Loss,
-  weights: Weights,
-  rounds_opened: Int,
-  pending: Map<Int, Round>,
-  rounds_scored: Int,
-  blend_loss: F64,
-  tallies: Map<Text, Tally>,
-  records: Map<Text, Record> = Map(),
-  planner: Planner = Planner.new(),
-  retired_totals: RetiredTotals = nobody_retired,
-}
-  claim @rounds_opened >= 0
-  claim every round, _ in @pending { 1 <= round <= @rounds_opened }
-  claim 0 <= @rounds_scored <= @rounds_opened - @pending.size
-  claim is_total(@blend_loss)
-  claim if @rounds_scored == 0 { @blend_loss == 0.0 }
-  claim @retired_totals.fits(@rounds_scored, @blend_loss)
-  claim (@tallies.is_empty() and @retired_totals.rounds == 0) == (@rounds_scored == 0)
-  claim every _, tally in @tallies { tally.fits(@rounds_scored, @blend_loss) }
-  claim @rounds_scored - @retired_totals.rounds <= @tallies.values().sum(tally => tally.rounds)
-  claim every name, _ in @tallies { @weights.logs.has(name) }
-  claim every name, _ in @weights.logs { @tallies.has(name) }
-  claim @planner.fits(@rounds_scored)
-  claim is_accounted_for(@blend_loss, @rounds_scored, @tallies.values(), @retired_totals)
-
-pub Saved is Json
-pub Round is Json
-pub Panel is Json { is_saved = true }
-
-pub Panel is StandIn {
-  fn stand_in(self) -> Saved {
-    if not is_accounted_for(@blend_loss, @rounds_scored, @tallies.values(), @retired_totals) {
-      panic("the tallies don't account for the blend's loss")
-    }
-
-    Saved {
-      loss: @loss,
-      weights: @weights,
-      rounds_opened: @rounds_opened,
-      pending: @pending,
-      rounds_scored: @rounds_scored,
-      blend_loss: @blend_loss,
-      tallies: @tallies,
-      records: @records,
-      planner: @planner,
-      retired_totals: @retired_totals,
-    }
-  }
-
-  fn from_stand_in(take saved: Saved) -> Panel? {
-    Saved {
-      loss,
-      weights,
-      rounds_opened,
-      pending,
-      rounds_scored,
-      blend_loss,
-      tallies,
-      records,
-      planner,
-      retired_totals,
-    } = take saved
-
-    Panel {
-      loss,
-      weights,
-      rounds_opened,
-      pending,
-      rounds_scored,
-      blend_loss,
-      tallies,
-      records,
-      planner,
-      retired_totals,
-    }
-  }
-}
 
 // The horizon is about how many rounds you expect a predictor to stay the best. A shorter one
 // follows a new leader sooner, and a longer one is steadier when the data is noisy.
@@ -447,14 +311,6 @@ pub fn Panel.score(edit self, round: Int, truth: F64) fails Refusal {
   if take lineup is some(names) { @planner.remember(names, blend, truth) }
 }
 
-fn without(take predictions: Map<Text, F64>, names: Set<Text>) -> Map<Text, F64> {
-  claim every name: Text {
-    identical(result.get(name), if names.has(name) { none } else { (old predictions).get(name) })
-  }
-
-  if names.is_empty() { predictions } else { predictions.filter((name, _) => not names.has(name)) }
-}
-
 // Moves weight among those who count in a round, and then makes members of any who were on trial.
 fn reweigh(
   edit weights: Weights,
@@ -559,8 +415,6 @@ pub fn Panel.discard(edit self, round: Int) fails Refusal {
 
   _ = @close(round)
 }
-
-spec fn Panel.has_opened(self, round: Int) -> Bool { 1 <= round <= @rounds_opened }
 
 fn Panel.close(edit self, round: Int) -> Round {
   if not (1 <= round <= @rounds_opened) { fail Refusal.never_opened(round) }
@@ -694,31 +548,4 @@ pub fn Panel.report(self) -> Report {
     .sorted()
     .map(level => ScoredLevel { level, tally: @planner.tallies[level] })
   Report { rounds_scored: @rounds_scored, blend_loss: @blend_loss, members, levels }
-}
-
-// These let proved.stet speak of the private fields.
-internal spec fn Panel.stored_weights(self) -> Weights { @weights }
-
-internal spec fn Panel.level_tally(self, level: Level) -> LevelTally {
-  @planner.tallies.get(level) else no_bounds
-}
-
-internal spec fn Panel.has_totals(self, loss: Loss, rounds_scored: Int, blend_loss: F64) -> Bool {
-  @loss == loss and @rounds_scored == rounds_scored and identical(@blend_loss, blend_loss)
-}
-
-// Whether two panels are the same in all but their levels and what follows from those.
-internal spec fn Panel.blends_like(self, other: Panel) -> Bool {
-  other.has_totals(@loss, @rounds_scored, @blend_loss)
-    and @rounds_opened == other.rounds_opened
-    and identical(@weights, other.weights)
-    and identical(@tallies, other.tallies)
-    and identical(@records, other.records)
-    and every round: Int { @has_round_like(other, round) }
-}
-
-internal spec fn Panel.has_round_like(self, other: Panel, round: Int) -> Bool {
-  identical(@recorded(round)?.predictions, other.recorded(round)?.predictions)
-    and identical(@recorded(round)?.blend, other.recorded(round)?.blend)
-    and identical(@recorded(round)?.retired, other.recorded(round)?.retired)
 }
