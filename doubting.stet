@@ -30,7 +30,13 @@ pub type Record {
   flukes: Flukes = [],
 }
 
+// The members' records, by name.
+pub type Records = distinct Map<Text, Record>
+
 pub Record is Json
+pub Records is Json
+
+pub fn Records.empty() -> Records { Records(Map()) }
 
 // Starts a record. In a copy from an earlier release, a member may have a past and no record. What
 // it lost beyond the blend then stands in, which leaves out its rounds alone.
@@ -75,11 +81,27 @@ fn Record.add_fluke(edit self, loss: PastLoss) {
   @flukes.insert(@flukes.count(earlier => earlier < loss), loss)
 }
 
-// Adds a round's losses to its members' records, and returns those that the weights should learn
-// from. The tallies are from before the round.
-pub fn review(
-  edit records: Map<Text, Record>,
-  tallies: Map<Text, Tally>,
+// Gives a record to each of these that has none.
+pub fn Records.start_missing(edit self, names: [Text], tallies: Map<Text, Tally>) {
+  for name in names {
+    if not @value.has(name) { @value[name] = Record.new(tallies.get(name) else no_rounds) }
+  }
+}
+
+// A tie only goes in provisional records, so that a run of flat days doesn't clear a bad one.
+pub fn Records.note_tie(edit self, names: [Text], losses: [F64]) {
+  require losses.size == names.size
+
+  for at, name in names {
+    edit record = @value[name]
+    if record.is_provisional { record.add(losses[at]) }
+  }
+}
+
+// Adds a round that wasn't a tie to its members' records, and returns the losses that the weights
+// should learn from.
+pub fn Records.review(
+  edit self,
   names: [Text],
   losses: [F64],
   leaders: [Bool],
@@ -87,16 +109,9 @@ pub fn review(
 ) -> List<F64> {
   require losses.size == names.size, leaders.size == names.size
 
-  // A tie says nothing about who is better, so a run of flat days doesn't clear a bad record.
-  is_tie = losses.all(other => other == losses[0])
   var showings = List<Showing>()
   for at, name in names {
-    edit record = records.get_or_insert_by(name, () => Record.new(tallies.get(name) else no_rounds))
-    if is_tie {
-      if record.is_provisional { record.add(losses[at]) }
-      continue
-    }
-
+    edit record = @value[name]
     if record.is_provisional { record = Record.assuming(record.usual()) }
     showings.push(Showing {
       loss: losses[at],
@@ -108,34 +123,33 @@ pub fn review(
     record.add(losses[at])
   }
 
-  if is_tie { return copy losses }
-  note_luck(edit records, names, showings, loss)
+  @note_luck(names, showings, loss)
   doubted_losses(showings, loss)
 }
 
 // A round that looks like luck counts for everyone who did well in it. Otherwise a member could be
 // believed sooner than a better one, just for having been doubted sooner.
-fn note_luck(edit records: Map<Text, Record>, names: [Text], showings: [Showing], loss: Loss) {
+fn Records.note_luck(edit self, names: [Text], showings: [Showing], loss: Loss) {
   require showings.size == names.size
 
   bar = proven(showings) * loss.of(far_worse, 0.0)
   has_luck = showings.any(showing => showing.loss <= bar < showing.expected())
   for at, showing in showings {
     if showing.loss > bar {
-      records[names[at]].flukes.clear()
+      @value[names[at]].flukes.clear()
     } else if has_luck {
-      records[names[at]].add_fluke(showing.loss)
+      @value[names[at]].add_fluke(showing.loss)
     }
   }
 }
 
-pub fn forget(edit records: Map<Text, Record>, name: Str) {
-  claim not records.has(name)
+pub fn Records.forget(edit self, name: Str) {
+  claim not @value.has(name)
   claim every other: Text {
-    other == name or identical(records.get(other), (old records).get(other))
+    other == name or identical(@value.get(other), (old @value).get(other))
   }
 
-  records.swap_remove(name)
+  @value.swap_remove(name)
 }
 
 // A member of a round that's being scored. It leads if nobody in the round has more weight.

@@ -39,12 +39,13 @@ test "a leader isn't doubted" {
 }
 
 // Returns the loss that a is taken to have had, beside a leader.
-fn taken_as(edit records: Map<Text, Record>, own: F64, rival: Text, rivals: F64) -> F64 {
-  review(edit records, Map(), ["a", rival], [own, rivals], [false, true], :absolute)[0]
+fn taken_as(edit records: Records, own: F64, rival: Text, rivals: F64) -> F64 {
+  records.start_missing(["a", rival], Map())
+  records.review(["a", rival], [own, rivals], [false, true], :absolute)[0]
 }
 
 test "five flukes are believed though harder rounds come between, until it does far worse" {
-  var records = Map<Text, Record>()
+  var records = Records.empty()
   for expected in [30.0, 30.0, 30.0, 30.0, 30.0, 1.0] {
     for _ in 0..2 { _ = taken_as(edit records, 90.0, "large", 100.0) }
     expect taken_as(edit records, 1.0, "small", 2.0) == expected

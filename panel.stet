@@ -10,7 +10,8 @@ part rounds, saving, terms
 import json { Json }
 import ./blending { is_usable, max_magnitude }
 import ./bounding
-import ./doubting { Record }
+import ./doubting { Records }
+import ./learning
 import ./planning { Planner }
 import ./remembering { Lineup }
 import ./scoring {
@@ -87,7 +88,7 @@ pub type Panel {
   rounds_scored: Int,
   blend_loss: F64,
   tallies: Map<Text, Tally>,
-  records: Map<Text, Record>,
+  records: Records,
   planner: Planner,
   retired_totals: RetiredTotals,
 }
@@ -117,7 +118,7 @@ pub fn Panel.new(loss: Loss = :squared, horizon: Horizon = 100) -> Panel {
     rounds_scored: 0,
     blend_loss: 0.0,
     tallies: Map(),
-    records: Map(),
+    records: Records.empty(),
     planner: Planner.new(),
     retired_totals: nobody_retired,
   }
@@ -294,7 +295,7 @@ pub fn Panel.score(edit self, round: Int, truth: F64) fails Refusal {
   if charged.is_empty() {
     @retired_totals.add(Tally { rounds: 1, loss: 0.0, blend_loss }, @rounds_scored, @blend_loss)
   } else {
-    reweigh(edit @weights, edit @records, @tallies, charged, truth, @loss)
+    learning.learn(edit @weights, edit @records, @tallies, charged, truth, @loss)
     charge(edit @tallies, charged, blend, truth, @loss)
   }
 
@@ -309,41 +310,6 @@ pub fn Panel.score(edit self, round: Int, truth: F64) fails Refusal {
   }
 
   if take lineup is some(names) { @planner.remember(names, blend, truth) }
-}
-
-// Moves weight among those who count in a round, and then makes members of any who were on trial.
-fn reweigh(
-  edit weights: Weights,
-  edit records: Map<Text, Record>,
-  tallies: Map<Text, Tally>,
-  predictions: Map<Text, F64>,
-  truth: F64,
-  loss: Loss,
-) {
-  claim every name: Text {
-    if predictions.has(name) {
-      weights.logs.has(name)
-    } else {
-      identical(weights.logs.get(name), (old weights).logs.get(name))
-    }
-  }
-
-  names = weights.counted(predictions)
-  losses = names.map(name => loss.of(predictions[name], truth))
-  leaders = weights.leaders(names)
-  weights.learn(names, doubting.review(edit records, tallies, names, losses, leaders, loss), loss)
-  if names.size == predictions.size { return }
-  var newcomers = Map<Text, F64>()
-  for name, value in predictions {
-    invariant every other: Text {
-      newcomers.has(other)
-        == (predictions.has(other) and not _rest.has(other) and not weights.logs.has(other))
-    }
-
-    if not weights.logs.has(name) { newcomers[name] = loss.of(value, truth) }
-  }
-
-  weights.admit(newcomers, names, losses)
 }
 
 // Adds a round to the tally of each predictor that took part in it.
@@ -430,7 +396,7 @@ pub fn Panel.retire(edit self, name: Str) fails Refusal {
   claim if fails { identical(self, before) }
   claim if fails { fails :not_a_member(named) and named == name }
   claim if succeeds {
-    not (@tallies.has(name) or @weights.logs.has(name) or @records.has(name))
+    not (@tallies.has(name) or @weights.logs.has(name) or @records.value.has(name))
       and not @weights.forms.has(name)
   }
 
@@ -441,7 +407,7 @@ pub fn Panel.retire(edit self, name: Str) fails Refusal {
       identical(@tally(other), before.tally(other))
         and identical(@weights.logs.get(other), before.weights.logs.get(other))
         and identical(@weights.forms.get(other), before.weights.forms.get(other))
-        and identical(@records.get(other), before.records.get(other))
+        and identical(@records.value.get(other), before.records.value.get(other))
     }
   }
 
@@ -461,8 +427,7 @@ pub fn Panel.retire(edit self, name: Str) fails Refusal {
   tally = @tallies.get(name) else fail Refusal.not_a_member(name)
   @retired_totals.add(tally, @rounds_scored, @blend_loss)
   forget_tally(edit @tallies, name)
-  @weights.forget(name)
-  doubting.forget(edit @records, name)
+  learning.forget(edit @weights, edit @records, name)
   for _, edit round in @pending {
     invariant every number: Int {
       if before.recorded(number) is some(earlier) and not _rest.has(number) {

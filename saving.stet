@@ -16,7 +16,7 @@ type Saved {
   rounds_scored: Int,
   blend_loss: F64,
   tallies: Map<Text, Tally>,
-  records: Map<Text, Record> = Map(),
+  records: Records = Records.empty(),
   planner: Planner = Planner.new(),
   retired_totals: RetiredTotals = nobody_retired,
 }

@@ -1,21 +1,23 @@
-// Keeps each member's weight, and moves weight among those who take part in a round.
+// Keeps each member's weight, and has the arithmetic by which learning.stet moves weight.
 
 import json { Json }
 import math
 import ./blending { Share }
-import ./scoring { Loss }
 import ./tuning { Horizon, Tuner }
-import ./winning { Form, Win }
+import ./winning { Form }
 
 // Weights are kept as logarithms. A round may have only members that have fallen far behind, and
 // their plain weights would all have underflowed to 0.
 type LogWeight = F64 where it.is_finite()
 
+// Each of a panel's first members starts with a weight of 1. Debts are measured from here.
+const first_log = 0.0
+
 // Copies from earlier releases have no forms.
 pub type Weights {
-  tuner: Tuner,
+  pub tuner: Tuner,
   pub readonly logs: Map<Text, LogWeight>,
-  pub readonly forms: Map<Text, Form> = Map(),
+  pub forms: Map<Text, Form> = Map(),
 }
 
 pub Weights is Json
@@ -43,13 +45,6 @@ pub fn Weights.shares(self, names: [Text]) -> List<Share> {
   to_shares(@logs_of(names))
 }
 
-// Returns whether each of these has the most weight among them.
-pub fn Weights.leaders(self, names: [Text]) -> List<Bool> {
-  logs = @logs_of(names)
-  top = logs.max() else return []
-  logs.map(log => log == top)
-}
-
 // A round's shares depend on the weights of those who take part in it, and on nobody else's.
 pub proof fn shares_ignore_others(a: Weights, b: Weights, names: [Text]) {
   require every name in names { identical(a.logs.get(name), b.logs.get(name)) }
@@ -59,37 +54,33 @@ pub proof fn shares_ignore_others(a: Weights, b: Weights, names: [Text]) {
   prove identical(a.logs_of(names), b.logs_of(names))
 }
 
-// A predictor has no weight until one of its rounds is scored. Those who are beside no member start
-// level.
-fn Weights.logs_of(self, names: [Text]) -> List<F64> { names.map(name => @logs.get(name) else 0.0) }
+// Newcomers have no weights, and only count beside each other, so any one value for them all gives
+// a plain average. It isn't what they start with, which is set when they're admitted.
+pub fn Weights.logs_of(self, names: [Text]) -> List<F64> {
+  names.map(name => @logs.get(name) else 0.0)
+}
 
-// Shares a little weight back, and shrinks each predictor's by its loss. Those who took part keep
-// the total that they had between them, so an abstainer's part of the whole doesn't change either.
-// If none of them is a member yet, each starts with the mean weight of the panel's members.
-pub fn Weights.learn(edit self, names: [Text], losses: [F64], loss: Loss) {
-  require names.size == losses.size, names.size > 0
+pub fn Weights.set(edit self, names: [Text], logs: [F64]) {
+  require logs.size == names.size
 
   claim names.all(name => @logs.has(name))
   claim every name: Text {
     names.has(name) or identical(@logs.get(name), (old @logs).get(name))
   }
 
-  var logs = if @logs.is_empty() or names.any(name => @logs.has(name)) {
-    @logs_of(names)
-  } else {
-    List.filled(names.size, log_of_mean(@logs.map((_, log) => F64(log))))
-  }
-
-  if winning.observe(edit @forms, names, losses, @tuner.horizon) is some(win) {
-    logs = relearned(edit @tuner, logs, losses, win, loss)
-  }
-
   for at, name in names { @logs[name] = logs[at] }
+}
+
+// Gives a weight to each newcomer in a round that had no member. That's the mean weight of the
+// panel's members, if it has any.
+pub fn Weights.admit_untried(edit self, newcomers: [Text]) {
+  start = if @logs.is_empty() { first_log } else { log_of_mean(@logs.map((_, log) => F64(log))) }
+  @set(newcomers, List.filled(newcomers.size, start))
 }
 
 // Gives a weight to each newcomer that was on trial beside these members. That's their mean weight,
 // shrunk if it lost more than their weighted mean loss.
-pub fn Weights.admit(edit self, newcomers: Map<Text, F64>, members: [Text], losses: [F64]) {
+pub fn Weights.admit_tried(edit self, newcomers: Map<Text, F64>, members: [Text], losses: [F64]) {
   require members.size == losses.size, members.size > 0
 
   claim every name: Text {
@@ -130,50 +121,46 @@ pub fn Weights.forget(edit self, name: Str) {
 
 pub spec fn Weights.is_tuned_like(self, other: Weights) -> Bool { identical(@tuner, other.tuner) }
 
-fn relearned(edit tuner: Tuner, logs: [F64], losses: [F64], win: Win, loss: Loss) -> List<F64> {
-  require logs.size == losses.size, losses.size > 0
+// Returns the penalty that a round's members all bear already, which is how far their total is
+// below the first members' start. That only works since weights are never scaled to make a whole.
+pub fn debt_of(total_log: F64) -> F64 { max(first_log - total_log, 0.0) }
 
-  best = losses.min() else never
-  excesses = losses.map(lost => lost - best)
-
-  // Sharing comes before shrinking. The other way around, a predictor that's always off by a
-  // million would keep a fixed part of every blend, and ruin it.
-  shares = to_shares(logs)
-  shared = share_back(shares, tuner.horizon)
-
-  // allow(slow-guard): the call goes through the same lists several times anyway
-  tuner.observe(shares, shared, excesses, best)
-  total_log = log_of_total(logs)
-  var penalties = tuner.penalties(excesses, debt_of(total_log))
-  win.enforce(edit penalties, excesses, tuner.horizon, loss)
-  shrunk = List.filled_by(logs.size, at => shared[at].ln() - penalties[at])
-  shift = total_log - log_of_total(shrunk)
-  shrunk.map(log => log + shift)
+// Returns whether each of these has the most weight among them.
+pub fn leaders(logs: [F64]) -> List<Bool> {
+  top = logs.max() else return []
+  logs.map(log => log == top)
 }
 
-// How far a round's members, taken together, are below the weight that the first ones started with.
-fn debt_of(total_log: F64) -> F64 { max(-total_log, 0.0) }
-
 // Spreads one part in `horizon` of the weight evenly, so that nobody is ever too far behind.
-fn share_back(shares: [Share], horizon: Horizon) -> List<F64> {
+pub fn share_back(shares: [Share], horizon: Horizon) -> List<F64> {
   part = 1.0 / F64(horizon)
   shares.map(share => (1.0 - part) * share + part / F64(shares.size))
 }
 
-fn to_shares(logs: [F64]) -> List<Share> {
+// Divides each share by e to the power of its penalty, and returns weights with the given total. A
+// round's members keep the total that they had, so an abstainer's part of the whole doesn't change.
+pub fn shrink(shares: [F64], penalties: [F64], total_log: F64) -> List<F64> {
+  require penalties.size == shares.size
+
+  shrunk = List.filled_by(shares.size, at => shares[at].ln() - penalties[at])
+  shift = total_log - log_of_total(shrunk)
+  shrunk.map(log => log + shift)
+}
+
+pub fn to_shares(logs: [F64]) -> List<Share> {
   top = logs.max() else return []
   weights = logs.map(log => (log - top).exp())
   total = weights.sum()
   weights.map(weight => Share(weight / total))
 }
 
-fn log_of_total(logs: [F64]) -> F64 {
+pub fn log_of_total(logs: [F64]) -> F64 {
   top = logs.max() else panic("there are no weights to total")
   top + logs.sum(log => (log - top).exp()).ln()
 }
 
 // The sum is exact, so that the order in which retirements leave the weights makes no difference.
-fn log_of_mean(logs: [F64]) -> F64 {
+pub fn log_of_mean(logs: [F64]) -> F64 {
   top = logs.max() else panic("there are no weights to average")
   top + (math.exact_sum(logs.map(log => (log - top).exp())) / F64(logs.size)).ln()
 }

@@ -51,18 +51,12 @@ fn Form.setback_at(self, hardness: F64) -> F64 {
 // tuner's total, and so sets the rate at which this win may be believed.
 pub type Win { margin: F64, gap: F64 }
 
-// Adds a round to its members' forms, and returns its win. A tie, or a lone predictor, says nothing
-// about who is better, and has none.
-pub fn observe(
-  edit forms: Map<Text, Form>,
-  names: [Text],
-  losses: [F64],
-  horizon: Horizon,
-) -> Win? {
-  require names.size == losses.size
+// Adds a round that wasn't a tie to its members' forms, and returns its win.
+pub fn observe(edit forms: Map<Text, Form>, names: [Text], losses: [F64], horizon: Horizon) -> Win {
+  require names.size == losses.size, losses.size >= 2
 
-  best = try losses.min()
-  runner_up = try losses.filter(loss => loss > best).min()
+  best = losses.min() else never
+  runner_up = losses.filter(loss => loss > best).min() else panic("a tie has no winner")
   var winners = List<Form>(), easiest = max_loss
   for at, name in names {
     edit form = forms.get_or_insert(name, unknown)

@@ -19,12 +19,6 @@ fn gap_after(edit forms: Map<Text, Form>, rounds: Int, losses: [(Text, F64)]) ->
   win?.gap
 }
 
-test "a tie is no win, and leaves no trace" {
-  var forms = Map<Text, Form>()
-  expect gap_after(edit forms, 1, [("a", 2.0), ("b", 2.0)]) is none
-  expect forms.is_empty()
-}
-
 test "the gap goes by the winner's setback until a quiet spell would be over, and then its loss" {
   var forms = Map<Text, Form>()
   expect gap_after(edit forms, 30, [("a", 1.0), ("b", 9.0)]) == 100.0 * max_loss
