@@ -18,6 +18,7 @@ import ./scoring {
   RetiredTotals, check_total, is_accounted_for, is_charged, is_judged, is_total, no_bounds,
   no_rounds, nobody_retired,
 }
+import ./tallying
 import ./tuning
 import ./weighting { Weights }
 
@@ -92,6 +93,7 @@ pub type Panel {
   planner: Planner,
   retired_totals: RetiredTotals,
 }
+  // `Saved` repeats these fields and claims. Read why in saving.stet before you change them.
   claim @rounds_opened >= 0
   claim every round, _ in @pending { 1 <= round <= @rounds_opened }
   claim 0 <= @rounds_scored <= @rounds_opened - @pending.size
@@ -296,7 +298,7 @@ pub fn Panel.score(edit self, round: Int, truth: F64) fails Refusal {
     @retired_totals.add(Tally { rounds: 1, loss: 0.0, blend_loss }, @rounds_scored, @blend_loss)
   } else {
     learning.learn(edit @weights, edit @records, @tallies, charged, truth, @loss)
-    charge(edit @tallies, charged, blend, truth, @loss)
+    tallying.charge(edit @tallies, charged, blend, truth, @loss)
   }
 
   prove every name, tally in @tallies { tally.fits(@rounds_scored, @blend_loss) } by {
@@ -310,60 +312,6 @@ pub fn Panel.score(edit self, round: Int, truth: F64) fails Refusal {
   }
 
   if take lineup is some(names) { @planner.remember(names, blend, truth) }
-}
-
-// Adds a round to the tally of each predictor that took part in it.
-fn charge(
-  edit tallies: Map<Text, Tally>,
-  predictions: Map<Text, F64>,
-  blend: F64,
-  truth: F64,
-  loss: Loss,
-) {
-  proved require not predictions.is_empty()
-
-  claim every name: Text {
-    if predictions.get(name) is some(value) {
-      tallies.get(name) is some(tally)
-        and is_total(tally.loss)
-        and is_charged(
-          (old tallies).get(name) else no_rounds,
-          tally,
-          loss.of(value, truth),
-          loss.of(blend, truth),
-        )
-    } else {
-      identical(tallies.get(name), (old tallies).get(name))
-    }
-  }
-
-  claim tallies.values().sum(tally => tally.rounds)
-    > (old tallies).values().sum(tally => tally.rounds)
-
-  blend_loss = loss.of(blend, truth)
-  for name, value in predictions {
-    invariant every other: Text {
-      if not _rest.has(other) and predictions.get(other) is some(predicted) {
-        tallies.get(other) is some(tally)
-          and is_total(tally.loss)
-          and is_charged(
-            (old tallies).get(other) else no_rounds,
-            tally,
-            loss.of(predicted, truth),
-            blend_loss,
-          )
-      } else {
-        identical(tallies.get(other), (old tallies).get(other))
-      }
-    }
-
-    invariant tallies.values().sum(tally => tally.rounds) + _rest.size()
-      == (old tallies).values().sum(tally => tally.rounds) + predictions.size
-
-    edit tally = tallies.get_or_insert(name, no_rounds)
-    tally = tally.with_round(loss.of(value, truth), blend_loss)
-    check_total(tally.loss)
-  }
 }
 
 // Closes a round whose truth will never be known, without charging anyone.
@@ -426,7 +374,7 @@ pub fn Panel.retire(edit self, name: Str) fails Refusal {
 
   tally = @tallies.get(name) else fail Refusal.not_a_member(name)
   @retired_totals.add(tally, @rounds_scored, @blend_loss)
-  forget_tally(edit @tallies, name)
+  tallying.forget(edit @tallies, name)
   learning.forget(edit @weights, edit @records, name)
   for _, edit round in @pending {
     invariant every number: Int {
@@ -439,21 +387,6 @@ pub fn Panel.retire(edit self, name: Str) fails Refusal {
 
     round = round.leaving_out(name)
   }
-}
-
-// The other tallies keep their order, since the report goes by it.
-fn forget_tally(edit tallies: Map<Text, Tally>, name: Str) {
-  claim identical(tallies.keys(), (old tallies).keys().filter(other => other != name))
-  claim not tallies.has(name)
-  claim every other: Text {
-    other == name or identical(tallies.get(other), (old tallies).get(other))
-  }
-
-  claim tallies.values().sum(tally => tally.rounds)
-      + ((old tallies).get(name) else no_rounds).rounds
-    == (old tallies).values().sum(tally => tally.rounds)
-
-  tallies.retain((other, _) => other != name)
 }
 
 // Returns what was recorded for a round, or none if it isn't open.

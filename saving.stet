@@ -3,8 +3,17 @@
 part of panel
 
 // A panel as it's saved. A copy is refused if it breaks one of these claims, which are Panel's and
-// one more. The last can't be on Panel, since the prover doesn't follow the rounding of such large
-// sums, and as a tested claim it would block proofs about any code that edits a panel.
+// one more. The repetition is needed:
+// - The last claim can't be on Panel, since the prover doesn't follow the rounding of such large
+//   sums, and as a tested claim it would block proofs about any code that edits a panel. So there
+//   are two types, and Panel needs the other claims for the proofs about its calls.
+// - A refusal names the fields in the first claim that's broken. If the two types shared an inner
+//   record, or one claim for all the rules, it would no longer say what it does now.
+// The lists can't drift apart, since each conversion below has to prove one from the other.
+//
+// A program that imports this package records both types in its own saved/ folder. If Panel's
+// fields are regrouped, that program stops building until its owner vouches for the change, even if
+// the saved text is the same.
 //
 // Only the fields that earlier releases lacked have defaults, so that any other that's missing
 // isn't quietly reset.
