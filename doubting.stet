@@ -13,10 +13,11 @@ const record_size = 6
 // One miss is far worse than another if it's over this many times as large.
 const far_worse = 3.0
 
-// This many good rounds would clear a record, if no harder ones came between.
-const enough_flukes = record_size - 1
+// A loss is believed once a member has kept to it this often. That many good rounds would clear its
+// record, if no harder ones came between.
+const rounds_to_believe = record_size - 1
 
-type Flukes = List<PastLoss> where it.size <= enough_flukes
+type GoodLosses = List<PastLoss> where it.size <= rounds_to_believe
 
 pub type Record {
   // The oldest loss is first. A round from before the record began counts as 0.
@@ -25,33 +26,43 @@ pub type Record {
   // Until its member first wins or loses a round, a record has its ties and its rounds alone.
   is_provisional: Bool = false,
 
-  // Its smallest losses, in order, in rounds where someone looked lucky. They only go back to when
-  // it last did far worse than a rival.
-  flukes: Flukes = [],
+  // Its smallest losses, in order, in rounds where someone looked lucky. Enough of them show that
+  // it really is that good. They only go back to when it last did far worse than a rival.
+  good_losses: GoodLosses = [],
 }
 
-// The members' records, by name.
-pub type Records = distinct Map<Text, Record>
+pub Record is Json { good_losses as "flukes" }
 
-pub Record is Json
-pub Records is Json
+fn Record.new() -> Record { Record { losses: [0.0; record_size], is_provisional: true } }
 
-pub fn Records.empty() -> Records { Records(Map()) }
+// Returns a record that has this usual loss, but only until there are losses to go by. It's there
+// twice because the usual loss is the second largest, and in the oldest places so as to leave
+// first.
+fn Record.assuming(usual: F64) -> Record { Record { losses: [usual, usual, 0.0, 0.0, 0.0, 0.0] } }
 
-// Starts a record. In a copy from an earlier release, a member may have a past and no record. What
-// it lost beyond the blend then stands in, which leaves out its rounds alone.
-fn Record.new(past: Tally) -> Record {
+// In a copy from an earlier release, a member may have a past and no record. What it lost beyond
+// the blend then stands in, which leaves out its rounds alone. Returns none if there's no such
+// past, as for a newcomer, whose tally has at most its trial.
+fn Record.from_old_copy(past: Tally) -> Record? {
   beyond_blend = past.loss - past.blend_loss
-  if past.rounds <= 1 or beyond_blend <= 0.0 {
-    return Record { losses: [0.0; record_size], is_provisional: true }
-  }
+  if past.rounds <= 1 or beyond_blend <= 0.0 { return none }
 
   // Rounding, or damage to a saved tally, can make a mean that's more than any loss.
   Record.assuming(min(beyond_blend / F64(past.rounds), max_loss))
 }
 
-// Returns a record that has this usual loss, but only until there are losses to go by.
-fn Record.assuming(usual: F64) -> Record { Record { losses: [usual, usual, 0.0, 0.0, 0.0, 0.0] } }
+// A tie only goes in a provisional record, so that a run of flat days doesn't clear a bad one.
+fn Record.add_tie(edit self, loss: F64) {
+  if @is_provisional { @add(loss) }
+}
+
+// Adds a round that its member won or lost, and returns how that compares with its past.
+fn Record.add_contest(edit self, loss: F64, is_leading: Bool) -> Showing {
+  if @is_provisional { self = Record.assuming(@usual()) }
+  showing = Showing { loss, usual: @usual(), is_leading, repeated: @repeated() }
+  @add(loss)
+  showing
+}
 
 fn Record.add(edit self, loss: F64) {
   for at in 1..record_size { @losses[at - 1] = @losses[at] }
@@ -70,32 +81,37 @@ fn Record.usual(self) -> F64 {
 }
 
 // Returns a loss that the member has kept to too often for luck, if there is one.
-fn Record.repeated(self) -> F64? { @flukes.get(enough_flukes - 1) }
+fn Record.repeated(self) -> F64? { @good_losses.get(rounds_to_believe - 1) }
 
-fn Record.add_fluke(edit self, loss: PastLoss) {
+fn Record.add_good_loss(edit self, loss: PastLoss) {
   if @repeated() is some(largest) {
     if loss >= largest { return }
-    _ = @flukes.pop()
+    _ = @good_losses.pop()
   }
 
-  @flukes.insert(@flukes.count(earlier => earlier < loss), loss)
+  @good_losses.insert(@good_losses.count(earlier => earlier < loss), loss)
 }
 
-// Gives a record to each of these that has none.
+// The members' records, by name.
+pub type Records = distinct Map<Text, Record>
+
+pub Records is Json
+
+pub fn Records.empty() -> Records { Records(Map()) }
+
+// Gives a record to each of these that has none, as `note_tie` and `review` need.
 pub fn Records.start_missing(edit self, names: [Text], tallies: Map<Text, Tally>) {
   for name in names {
-    if not @value.has(name) { @value[name] = Record.new(tallies.get(name) else no_rounds) }
+    _ = @value.get_or_insert_by(name, () => {
+      Record.from_old_copy(tallies.get(name) else no_rounds) else Record.new()
+    })
   }
 }
 
-// A tie only goes in provisional records, so that a run of flat days doesn't clear a bad one.
 pub fn Records.note_tie(edit self, names: [Text], losses: [F64]) {
   require losses.size == names.size
 
-  for at, name in names {
-    edit record = @value[name]
-    if record.is_provisional { record.add(losses[at]) }
-  }
+  for at, name in names { @value[name].add_tie(losses[at]) }
 }
 
 // Adds a round that wasn't a tie to its members' records, and returns the losses that the weights
@@ -111,16 +127,7 @@ pub fn Records.review(
 
   var showings = List<Showing>()
   for at, name in names {
-    edit record = @value[name]
-    if record.is_provisional { record = Record.assuming(record.usual()) }
-    showings.push(Showing {
-      loss: losses[at],
-      usual: record.usual(),
-      is_leading: leaders[at],
-      repeated: record.repeated(),
-    })
-
-    record.add(losses[at])
+    showings.push(@value[name].add_contest(losses[at], leaders[at]))
   }
 
   @note_luck(names, showings, loss)
@@ -136,9 +143,9 @@ fn Records.note_luck(edit self, names: [Text], showings: [Showing], loss: Loss) 
   has_luck = showings.any(showing => showing.loss <= bar < showing.expected())
   for at, showing in showings {
     if showing.loss > bar {
-      @value[names[at]].flukes.clear()
+      @value[names[at]].good_losses.clear()
     } else if has_luck {
-      @value[names[at]].add_fluke(showing.loss)
+      @value[names[at]].add_good_loss(showing.loss)
     }
   }
 }
@@ -153,7 +160,7 @@ pub fn Records.forget(edit self, name: Str) {
 }
 
 // A member of a round that's being scored. It leads if nobody in the round has more weight.
-data Showing { loss: F64, usual: F64, is_leading: Bool, repeated: F64? = none }
+data Showing { loss: F64, usual: F64, is_leading: Bool, repeated: F64? }
 
 // A usual loss may be from harder rounds than this one. If so, the member keeps doing far better.
 fn Showing.expected(self) -> F64 { min(@usual, @repeated else @usual) }

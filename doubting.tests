@@ -1,27 +1,32 @@
-fn usual_after(past: Tally, losses: [F64]) -> F64 {
-  var record = Record.new(past)
+fn usual_after(take start: Record, losses: [F64]) -> F64 {
+  var record = start
   for loss in losses { record.add(loss) }
   record.usual()
 }
 
 test "the usual loss is the second largest of the last six" {
-  expect usual_after(no_rounds, [9.0]) == 0.0
-  expect usual_after(no_rounds, [9.0, 9.0]) == 9.0
-  expect usual_after(no_rounds, [7.0, 1.0, 2.0, 1e9, 3.0, 1.0]) == 7.0
-  expect usual_after(no_rounds, [7.0, 1.0, 2.0, 1e9, 3.0, 1.0, 0.0]) == 3.0
+  expect usual_after(Record.new(), [9.0]) == 0.0
+  expect usual_after(Record.new(), [9.0, 9.0]) == 9.0
+  expect usual_after(Record.new(), [7.0, 1.0, 2.0, 1e9, 3.0, 1.0]) == 7.0
+  expect usual_after(Record.new(), [7.0, 1.0, 2.0, 1e9, 3.0, 1.0, 0.0]) == 3.0
 }
 
 test "a past of several rounds stands in until there are losses to go by" {
   past = Tally { rounds: 10, loss: 500.0, blend_loss: 0.0 }
-  expect usual_after(past, []) == 50.0
-  expect usual_after(past, [2.0]) == 2.0
-  expect usual_after(past, [80.0]) == 50.0
-  expect usual_after(Tally { ..past, rounds: 1 }, []) == 0.0
+  record = Record.from_old_copy(past) else never
+  expect usual_after(record, []) == 50.0
+  expect usual_after(record, [2.0]) == 2.0
+  expect usual_after(record, [80.0]) == 50.0
+  expect Record.from_old_copy(Tally { ..past, rounds: 1 }) is none and Record.new().usual() == 0.0
 }
 
-fn behind(loss: F64, usual: F64) -> Showing { Showing { loss, usual, is_leading: false } }
+fn behind(loss: F64, usual: F64) -> Showing {
+  Showing { loss, usual, is_leading: false, repeated: none }
+}
 
-fn leading(loss: F64, usual: F64) -> Showing { Showing { loss, usual, is_leading: true } }
+fn leading(loss: F64, usual: F64) -> Showing {
+  Showing { loss, usual, is_leading: true, repeated: none }
+}
 
 test "a doubted member is taken to have missed by a third of its usual miss at least" {
   showings = [leading(1.0, 2.0), behind(0.0, 900.0), behind(500.0, 900.0)]
@@ -44,7 +49,7 @@ fn taken_as(edit records: Records, own: F64, rival: Text, rivals: F64) -> F64 {
   records.review(["a", rival], [own, rivals], [false, true], :absolute)[0]
 }
 
-test "five flukes are believed though harder rounds come between, until it does far worse" {
+test "five good losses are believed though harder rounds come between, until it does far worse" {
   var records = Records.empty()
   for expected in [30.0, 30.0, 30.0, 30.0, 30.0, 1.0] {
     for _ in 0..2 { _ = taken_as(edit records, 90.0, "large", 100.0) }
