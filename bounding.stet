@@ -96,7 +96,7 @@ fn choose(level: Level, all: [Usable], own: [Usable]) -> Usable? {
 
 fn pick(level: Level, sorted: [Usable]) -> Usable? { sorted.get(rank(level, sorted.size) - 1) }
 
-// The new truth is as likely to fall in any of the n + 1 gaps around n sorted outcomes. Rounding
+// The new truth is as likely to fall in any of the n + 1 spaces around n sorted outcomes. Rounding
 // away from the middle errs toward a high bound that holds, and a low one that doesn't.
 fn rank(level: Level, count: Size) -> Int {
   hundredths = level * (count + 1)

@@ -38,7 +38,7 @@ test "old gaps fade" {
   expect after(warm, [0.0, 0.0]).total_gap == 4.5
 }
 
-test "a total from a larger scale halves each round, unless it had settled" {
+test "a total from larger losses halves each round, unless it had settled" {
   unsettled = Tuner { ..warm, settled_gap: 0.001 }
   expect after(unsettled, List.filled(4, 1e-9)).total_gap.is_near(8.0 * 0.75.powi(4), 1e-6)
   expect after(unsettled, List.filled(10, 1e-9)).total_gap == 4.0 * 16.0 / 1024.0
@@ -56,21 +56,21 @@ test "the settled gap starts at the total, rises by a twentieth at most, and fad
   expect after(Tuner { ..warm, settled_gap: start }, [0.0]).settled_gap == settled
 }
 
-test "a round's scale is its largest excess, up to three times the weighted mean loss" {
-  expect scale([0.5, 0.5], [0.0, 8.0], 0.0) == 8.0
-  expect scale([1.0, 0.0], [0.0, 8.0], 5.0) == 8.0
-  expect scale([0.75, 0.25, 0.0], [0.0, 8.0, 1e12], 5.0) == 21.0
+test "a round's stake is its largest excess, up to three times the weighted mean loss" {
+  expect stake([0.5, 0.5], [0.0, 8.0], 0.0) == 8.0
+  expect stake([1.0, 0.0], [0.0, 8.0], 5.0) == 8.0
+  expect stake([0.75, 0.25, 0.0], [0.0, 8.0, 1e12], 5.0) == 21.0
 }
 
-test "luck holds the total up to five times the best loss, or the largest excess if that's less" {
-  expect warm.luck([0.0, 100.0], 1.5) == 7.5
-  expect warm.luck([0.0, 0.5, 1.5], 100.0) == 7.5
-  expect warm.luck([0.0, 100.0], 0.0) == 0.0
+test "noise holds the total up to five times the best loss, or the largest excess if that's less" {
+  expect warm.noise_floor([0.0, 100.0], 1.5) == 7.5
+  expect warm.noise_floor([0.0, 0.5, 1.5], 100.0) == 7.5
+  expect warm.noise_floor([0.0, 100.0], 0.0) == 0.0
 }
 
-test "luck raises the total by a quarter at most, or from 0 to the last gap" {
-  expect Tuner { ..warm, last_gap: 1e50 }.luck([0.0, 1e50], 1e50) == 10.0
-  expect Tuner { ..warm, total_gap: 0.0 }.luck([0.0, 1e50], 1e50) == 1.0
+test "noise raises the total by a quarter at most, or from 0 to the last gap" {
+  expect Tuner { ..warm, last_gap: 1e50 }.noise_floor([0.0, 1e50], 1e50) == 10.0
+  expect Tuner { ..warm, total_gap: 0.0 }.noise_floor([0.0, 1e50], 1e50) == 1.0
 }
 
 test "one huge excess doesn't raise the peak above the total gap" {
@@ -101,7 +101,7 @@ test "a first round that leaves no gap counts as one with even shares" {
 }
 
 test "a newcomer's penalty goes by the rate, or by par if that's harsher" {
-  expect warm.trial_penalty(each(0.0, 100.0), 100.0, 1) == 0.0
-  expect warm.trial_penalty(108.0, 100.0, 1).is_near(8.0.ln(), 1e-12)
-  expect warm.trial_penalty(5.0, 0.5, 1) == 9.0
+  expect warm.trial_penalty(each(0.0, 100.0), 100.0, 1, debt: 0.0) == 0.0
+  expect warm.trial_penalty(108.0, 100.0, 1, debt: 0.0).is_near(8.0.ln(), 1e-12)
+  expect warm.trial_penalty(5.0, 0.5, 1, debt: 0.0) == 9.0
 }

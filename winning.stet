@@ -7,21 +7,21 @@
 
 import json { Json }
 import ./scoring { Loss, PastLoss, max_loss }
-import ./tuning { Horizon, luck_over_best, max_quiet_rounds }
+import ./tuning { Horizon, noise_over_best, max_quiet_rounds }
 
 type Age = Int where 0 <= it < max_quiet_rounds
 
 // The largest recent value. Once it has outlasted a quiet spell, the largest since takes its place.
-type Peak { value: PastLoss, age: Age, largest_since: PastLoss }
+type RecentMax { value: PastLoss, age: Age, largest_since: PastLoss }
 
-pub Peak is Json
+pub RecentMax is Json
 
-fn Peak.new(value: PastLoss) -> Peak { Peak { value, age: 0, largest_since: 0.0 } }
+fn RecentMax.new(value: PastLoss) -> RecentMax { RecentMax { value, age: 0, largest_since: 0.0 } }
 
-fn Peak.add(edit self, value: F64) {
+fn RecentMax.add(edit self, value: F64) {
   @largest_since = max(@largest_since, value)
   if value >= @value or @age == max_quiet_rounds - 1 {
-    self = Peak.new(@largest_since)
+    self = RecentMax.new(@largest_since)
   } else {
     @age += 1
   }
@@ -29,14 +29,14 @@ fn Peak.add(edit self, value: F64) {
 
 // How a member's recent rounds went.
 pub type Form {
-  setback: Peak,   // How much more it lost than its round's best did.
-  hardness: Peak,  // How much that best lost.
+  setback: RecentMax,   // How much more it lost than its round's best did.
+  hardness: RecentMax,  // How much that best lost.
 }
 
 pub Form is Json
 
 // A new member may have joined in a quiet spell, so the worst is assumed until that would be over.
-const unknown = Form { setback: Peak.new(max_loss), hardness: Peak.new(max_loss) }
+const unknown = Form { setback: RecentMax.new(max_loss), hardness: RecentMax.new(max_loss) }
 
 // Returns the setback, scaled down to rounds that are only this hard.
 fn Form.setback_at(self, hardness: F64) -> F64 {
@@ -47,9 +47,9 @@ fn Form.setback_at(self, hardness: F64) -> F64 {
   }
 }
 
-// A round's winner lost `margin` less than the runner-up did. The gap takes the place of the
-// tuner's total, and so sets the rate at which this win may be believed.
-pub type Win { margin: F64, gap: F64 }
+// A round's winner lost `margin` less than the runner-up did. The hurdle is about the lead that it
+// takes for this win to be believed. It sets the win's rate, as the total gap sets the tuner's.
+pub type Win { margin: F64, hurdle: F64 }
 
 // Adds a round that wasn't a tie to its members' forms, and returns its win.
 pub fn observe(edit forms: Map<Text, Form>, names: [Text], losses: [F64], horizon: Horizon) -> Win {
@@ -70,10 +70,14 @@ pub fn observe(edit forms: Map<Text, Form>, names: [Text], losses: [F64], horizo
   setback = winners.map(form => form.setback_at(max(easiest, runner_up))).min() else never
 
   // Being exactly right once doesn't show that there's no noise.
-  luck = if best > 0.0 { luck_over_best * best } else { min(luck_over_best * easiest, runner_up) }
+  noise = if best > 0.0 {
+    noise_over_best * best
+  } else {
+    min(noise_over_best * easiest, runner_up)
+  }
 
-  // The total gap is no more than it would be if the setback came in every round.
-  Win { margin: runner_up - best, gap: max(F64(horizon) * setback, luck) }
+  // The hurdle is the most that the total gap could be if the setback came in every round.
+  Win { margin: runner_up - best, hurdle: max(F64(horizon) * setback, noise) }
 }
 
 // Raises the rate's penalties to what this win has earned. If the runner-up's rises, so do those
@@ -81,7 +85,7 @@ pub fn observe(edit forms: Map<Text, Form>, names: [Text], losses: [F64], horizo
 pub fn Win.enforce(self, edit penalties: [F64], excesses: [F64], horizon: Horizon, loss: Loss) {
   require penalties.size == excesses.size
 
-  temperature = tuning.temperature_for(@gap, excesses.size, horizon)
+  temperature = tuning.temperature_for(@hurdle, excesses.size, horizon)
   runner_up = excesses.find(@margin) else panic("the win is from another round")
   lift = max(earned(@margin, temperature, loss) - penalties[runner_up], 0.0)
   for at, excess in excesses {
