@@ -292,6 +292,9 @@ pub fn Panel.score(edit self, round: Int, truth: F64) fails Refusal {
   @rounds_scored += 1
   @blend_loss += blend_loss
   check_total(@blend_loss)
+  prove @retired_totals.fits(@rounds_scored, @blend_loss) by {
+    scoring.stays_within(before.blend_loss, before.blend_loss, blend_loss)
+  }
 
   charged = without(predictions, retired)
   if charged.is_empty() {
@@ -301,6 +304,8 @@ pub fn Panel.score(edit self, round: Int, truth: F64) fails Refusal {
     tallying.charge(edit @tallies, charged, blend, truth, @loss)
   }
 
+  prove @retired_totals.fits(@rounds_scored, @blend_loss) by { cases charged.is_empty() }
+  prove not @tallies.is_empty() or @retired_totals.rounds > 0 by { cases charged.is_empty() }
   prove every name, tally in @tallies { tally.fits(@rounds_scored, @blend_loss) } by {
     scoring.stays_within(before.tally(name).blend_loss, before.blend_loss, blend_loss)
     cases charged.has(name)

@@ -65,6 +65,14 @@ pub fn RetiredTotals.fits(self, rounds: Int, blend_loss: F64) -> Bool {
 // Adds a retired member's tally, in a panel that has these totals. Members share rounds, so their
 // tallies can add up to more than there is to account for.
 pub fn RetiredTotals.add(edit self, tally: Tally, rounds: Int, blend_loss: F64) {
+  claim @rounds == min(old @rounds + tally.rounds, rounds)
+  claim if (old self).fits(rounds, blend_loss)
+      and tally.rounds > 0
+      and rounds > 0
+      and tally.blend_loss >= 0.0 {
+    @fits(rounds, blend_loss)
+  }
+
   @rounds += min(tally.rounds, rounds - @rounds)
 
   // This rounds up, so that no loss that was accounted for ever stops being so.

@@ -27,6 +27,7 @@ pub fn charge(
     }
   }
 
+  claim not tallies.is_empty()
   claim tallies.values().sum(tally => tally.rounds)
     > (old tallies).values().sum(tally => tally.rounds)
 

@@ -1,4 +1,4 @@
-// Chooses the learning rate from the losses, so that callers needn't know their scale.
+// Chooses the learning rate from the losses, so that callers needn't know their size.
 //
 // This follows AdaHedge (de Rooij, van Erven, Grünwald and Koolen, 2014). A round's gap is how far
 // the weighted mean of the losses was above their mix loss, a soft minimum that hardens as the rate
