@@ -1,5 +1,15 @@
 import ./panel { Bound, Forecast, Panel }
 
+// With few names, generated rounds often overlap.
+pub type Name = ann | bo | cy | di
+
+// A horizon that's short enough for a test to outlast.
+pub type Span = Int where 1 <= it <= 1000
+
+// A miss is a number of units, and a unit is 10 to the power of an exponent.
+pub type Miss = Int where 0 <= it <= 20
+pub type Exponent = Int where -60 <= it <= 60
+
 // Opens a round that has at least one prediction.
 pub fn offer(edit panel: Panel, take predictions: List<(Text, F64)>) -> Forecast {
   panel.open(Map.of_pairs(predictions)) else panic("the round has no predictions")

@@ -186,14 +186,15 @@ test "the same miss from another blend can be a rounding error above its bound" 
   expect level_rows(panel) == [(50, 1, 0, 0.2 - 0.19999999999999998, 0.0)]
 }
 
-type Exponent = Int where -300 <= it <= 90
+// A power of ten. These go down to nearly the smallest floats, since bounds don't square misses.
+type Magnitude = Int where -300 <= it <= 90
 
 // With 99 rounds remembered, level k takes the kth lowest miss. The rounds with another blend miss
 // by far more or far less than the rest, so that no rounding can change their places.
 test "a bound from a round with the same blend is exactly that round's truth" (
   seed: u64,
   scale: Scale,
-  sizes: (Exponent, Exponent),
+  sizes: (Magnitude, Magnitude),
 ) {
   var panel = Panel.new(), rng = random.new(seed)
   blend = 10.0.powi(sizes.0) * rng.normal()

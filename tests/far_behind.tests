@@ -1,5 +1,5 @@
 // Whether members that are far behind the leader stay in order when they meet without it.
-import ../helpers { offer, play }
+import ../helpers { Exponent, Miss, Name, offer, play }
 import ../panel { Loss, Panel }
 
 test "losing a round that a wild predictor sat out doesn't put a sound one behind it" {
@@ -16,9 +16,6 @@ test "losing a round that a wild predictor sat out doesn't put a sound one behin
   expect offer(edit panel, [("c", 110.0), ("w", 1100.0)]).blend < 111.0
 }
 
-type Name = ann | bo | cy | di
-type Miss = Int where 0 <= it <= 20
-type Exponent = Int where -60 <= it <= 60
 type Closeness = Int where 0 <= it <= 3
 
 // The leader is so close to the truth that the rate is high, or infinite. While it and the wild

@@ -1,5 +1,5 @@
 // How the weights move, as a user sees it.
-import ../helpers { offer, play, weight }
+import ../helpers { Span, offer, play, weight }
 import ../panel { Loss, Panel }
 
 // Three members that take turns at being right, so that the rate is finite and no weight is tiny.
@@ -96,17 +96,16 @@ test "members that fell far behind in different rounds are ranked by how much th
   expect offer(edit panel, [("survey", 101.0), ("broken", 1e6)]).blend == 101.0
 }
 
-type Miss = Int where 0 <= it <= 1000
-type Span = Int where 1 <= it <= 1000
-type Exponent = Int where -90 <= it <= 90
+type WideMiss = Int where 0 <= it <= 1000
+type WideExponent = Int where -90 <= it <= 90
 
 // The worse predictor always misses by over twice as much as the better one, and `other` does as it
 // likes. This holds at any rate, and however far both are behind.
 test "of two predictors, the one that always lost more counts for less" (
   loss: Loss,
   horizon: Span,
-  exponent: Exponent,
-  rounds: List<(Miss, Miss, Miss)>,
+  exponent: WideExponent,
+  rounds: List<(WideMiss, WideMiss, WideMiss)>,
 ) {
   unit = 10.0.powi(exponent)
   var panel = Panel.new(loss, horizon)

@@ -1,11 +1,10 @@
 // Compares a Panel with plain versions of its bookkeeping and of its arithmetic.
 import json
 import random
-import ../helpers { offer, play, weight }
+import ../helpers { Name, offer, play, weight }
 import ../panel { Horizon, Loss, Member, Panel, Tally }
 
-// With few names and few values, steps often overlap and tie. The last two values are refused.
-type Name = ann | bo | cy | di
+// With few values, steps often tie. The last two values are refused.
 type Pick = Int where 0 <= it <= 11
 const values = [0.0, 1.0, 2.0, 0.1, -7.5, 1e9, 1e100, -1e100, 1e-160, 5e-324, 2e100, F64.nan()]
 

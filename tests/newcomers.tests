@@ -1,5 +1,5 @@
 // Whether a newcomer can be tried out without upsetting the members.
-import ../helpers { offer, play, weight }
+import ../helpers { Name, Span, offer, play, weight }
 import ../panel { Loss, Panel }
 
 test "a wild newcomer spoils neither its first blend nor its second" {
@@ -90,17 +90,15 @@ test "nor do two that are scored together" {
   expect weight(panel, each("n", "m")).is_near(0.25, 1e-12)
 }
 
-type Name = ann | bo | cy | di
-type Span = Int where 1 <= it <= 1000
-type Miss = Int where 0 <= it <= 7
 const misses = [0.0, 0.1, -0.1, 1.0, -3.0, 20.0, 1e6, -1e100]
+type MissIndex = Int where 0 <= it < misses.size
 
 // A round's members, of whom there's at least one, and its newcomers. The truth is 0.
-data Trial { first: (Name, Miss), others: List<(Name, Miss)>, newcomers: List<Miss> }
+data Trial { first: (Name, MissIndex), others: List<(Name, MissIndex)>, newcomers: List<MissIndex> }
 
 fn Trial.member_offers(self) -> List<(Text, F64)> {
   Map<Text, F64>
-    .of([@first] + @others, ((name, miss)) => (name.name, misses[miss]))
+    .of([@first] + @others, ((name, index)) => (name.name, misses[index]))
     .map((name, value) => (copy name, value))
 }
 

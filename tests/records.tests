@@ -1,6 +1,6 @@
 // Whether a bad record outlasts a lucky round, and no more than that.
 import random
-import ../helpers { offer, play, weight }
+import ../helpers { Exponent, Miss, Span, offer, play, weight }
 import ../panel { Loss, Panel }
 
 fn play_trio(edit panel: Panel, wild: F64, rounds: Int) {
@@ -81,9 +81,6 @@ test "the runner-up has the weekends that the leader takes off" {
   expect total / days < 50.0
 }
 
-type Miss = Int where 0 <= it <= 20
-type Span = Int where 1 <= it <= 1000
-type Exponent = Int where -60 <= it <= 60
 type Wildness = Int where 1 <= it <= 30
 type Away = nobody | first | second
 
@@ -154,11 +151,13 @@ test "no record is so bad that a predictor can't come back from it" (
   }
 }
 
+type RoundCount = Int where 0 <= it <= 20
+
 test "a glitch in a round alone makes no difference, however large and whenever it comes" (
   loss: Loss,
   wildness: Wildness,
-  rounds_before: Miss,
-  rounds_after: Miss,
+  rounds_before: RoundCount,
+  rounds_after: RoundCount,
 ) {
   sound = List.filled(rounds_before + 1 + rounds_after, 100.0)
   var glitchy = copy sound

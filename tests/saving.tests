@@ -1,5 +1,5 @@
 import json
-import ../helpers { after_four_rounds, level_rows, member_names, offer, play, weight }
+import ../helpers { Name, after_four_rounds, level_rows, member_names, offer, play, weight }
 import ../panel { Loss, Panel, Scale, Tally }
 
 // Round 1 is still open, and rounds 2 to 21 are scored.
@@ -308,19 +308,17 @@ test "a copy whose totals are more than its tallies account for is refused" {
   expect json.decode<Panel>(with_totals(panel, rounds, blend_loss)) fails json.Error { .. }
 }
 
-type Name = ann | bo | cy
-type Pick = Int where 0 <= it <= 8
-
-// Their losses are of such different sizes that the sums round.
-const misses = [0.0, 0.1, 0.7, 3.0, 1e8, 1.3e16, 1e100, 1e-155, 5e-324]
+// These misses are so different that the sums of their losses round.
+const sizes = [0.0, 0.1, 0.7, 3.0, 1e8, 1.3e16, 1e100, 1e-155, 5e-324]
+type SizeIndex = Int where 0 <= it < sizes.size
 
 test "a copy's totals may reach what its tallies add up to, and go no further" (
   loss: Loss,
-  rounds: List<(Name, Name, Pick)>,
+  rounds: List<(Name, Name, SizeIndex)>,
 ) {
   var panel = Panel.new(loss)
-  for (one, other, pick) in rounds {
-    _ = play(edit panel, [(copy one.name, misses[pick]), (copy other.name, misses[pick])], 0.0)
+  for (one, other, index) in rounds {
+    _ = play(edit panel, [(copy one.name, sizes[index]), (copy other.name, sizes[index])], 0.0)
     expect json.decode<Panel>(json.encode(panel)) == panel
     members = panel.report().members
     most_rounds = members.sum(member => member.tally.rounds)
