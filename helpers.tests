@@ -1,4 +1,6 @@
-import ./panel { Bound, Forecast, Panel }
+import json
+import random
+import ./panel { Bound, Forecast, Panel, Refusal }
 
 // With few names, generated rounds often overlap.
 pub type Name = ann | bo | cy | di
@@ -25,6 +27,30 @@ pub fn play(edit panel: Panel, take predictions: List<(Text, F64)>, truth: F64) 
 pub fn weight(panel: Panel, name: Str) -> F64 {
   panel.report().members.first_where(member => member.name == name)?.weight
     else panic("no such member")
+}
+
+// Returns a predictor's share of a round with these others, without opening it. That's the blend if
+// it says 1 and they all say 0. It may be listed among them.
+pub fn share_of(panel: Panel, name: Str, others: [Text]) -> F64 {
+  var trial = copy panel
+  var offers = others.map(other => (copy other, 0.0))
+  offers.push((name, 1.0))
+  offer(edit trial, offers).blend
+}
+
+pub fn names_in(offers: [(Text, F64)]) -> List<Text> { offers.map(((name, _)) => copy name) }
+
+pub fn restored(panel: Panel) -> Panel { json.decode<Panel>(json.encode(panel)) }
+
+// Makes one run for each seed, and returns the mean square of all the misses that they return.
+pub fn mean_squared_error(seeds: Int, run: fn(edit random.Rng) -> List<F64> fails Refusal) -> F64 {
+  var misses = List<F64>()
+  for seed in 0..seeds {
+    var rng = random.new(u64(seed))
+    misses.append(run(edit rng))
+  }
+
+  misses.sum(miss => miss * miss) / F64(misses.size)
 }
 
 pub fn pairs(bounds: [Bound]) -> List<(Int, F64)> {
@@ -54,4 +80,10 @@ pub fn level_rows(panel: Panel) -> List<(Int, Int, Int, F64, F64)> {
 
 pub fn member_names(panel: Panel) -> List<Text> {
   panel.report().members.map(member => member.name)
+}
+
+// Returns predictions with these noises, for a truth of 0. The predictors are named by their
+// places.
+pub fn noisy(noises: [F64], edit rng: random.Rng) -> List<(Text, F64)> {
+  List.filled_by(noises.size, at => ("m{at}", noises[at] * rng.normal()))
 }

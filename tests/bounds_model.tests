@@ -1,7 +1,6 @@
 // Compares a Panel's bounds with a plain version of their rules, over long runs of mixed calls.
-import json
 import random
-import ../helpers { level_rows, pairs }
+import ../helpers { level_rows, pairs, restored }
 import ../panel { Loss, Panel, Report, Scale }
 
 data Opened { lineup: Set<Text>, names: List<Text>, blend: F64, bounds: List<(Int, F64)> }
@@ -138,9 +137,9 @@ test "bounds and their report agree with plain rules, and change nothing else" (
     }
 
     if rng.chance(0.02) {
-      restored = json.decode<Panel>(json.encode(panel))
-      expect restored == panel
-      panel = restored
+      resumed = restored(panel)
+      expect resumed == panel
+      panel = resumed
     }
 
     while rng.chance(0.5) and rng.choice(panel.open_rounds()) is some(round) {

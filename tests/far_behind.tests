@@ -1,5 +1,5 @@
 // Whether members that are far behind the leader stay in order when they meet without it.
-import ../helpers { Exponent, Miss, Name, offer, play }
+import ../helpers { Exponent, Miss, Name, offer, play, share_of }
 import ../panel { Loss, Panel }
 
 test "losing a round that a wild predictor sat out doesn't put a sound one behind it" {
@@ -36,9 +36,7 @@ test "a predictor that's always wild stays behind all the sound ones, whoever th
   for round in rounds {
     if round.is_empty() { continue }
     _ = play(edit panel, round.map(((name, miss)) => (copy name.name, unit * F64(miss))), 0.0)
-    for name in Name.all {
-      expect offer(edit panel, [(copy name.name, 0.0), ("wild", 1.0)]).blend < 1e-6
-    }
+    for name in Name.all { expect share_of(panel, "wild", [copy name.name]) < 1e-6 }
   }
 }
 

@@ -1,6 +1,6 @@
 // Whether the blend forecasts well, on data whose best predictor is known.
 import random
-import ../helpers { play, weight }
+import ../helpers { mean_squared_error, noisy, play, weight }
 import ../panel { Loss, Panel }
 
 type World =
@@ -69,39 +69,38 @@ test "the blend beats both of two predictors that err on opposite sides" {
   expect panel.report().members.all(member => member.tally.regret() < 0.0)
 }
 
+fn average_of(offers: [(Text, F64)]) -> F64 { offers.sum(offer => offer.1) / F64(offers.size) }
+
+// Plays these rounds on a new panel, and returns the blend's misses.
+fn blend_misses(rounds: [List<(Text, F64)>], truth: F64) -> List<F64> {
+  var panel = Panel.new(), misses = List<F64>()
+  for offers in rounds { misses.push(play(edit panel, offers, truth) - truth) }
+  misses
+}
+
+fn unequal_rounds(edit rng: random.Rng) -> List<List<(Text, F64)>> {
+  List.filled_by(1000, _ => noisy([2.0, 3.0, 3.0, 4.0, 6.0], edit rng))
+}
+
 // README.md gives these figures.
 test "a plain average beats the blend of independent predictors that differ a little" {
-  rounds = 1000
-  runs = 50
-  var blend_loss = 0.0, average_loss = 0.0
-  for seed in 0..runs {
-    var panel = Panel.new(), rng = random.new(u64(seed))
-    for _ in 0..rounds {
-      var offers = List<(Text, F64)>()
-      for at, spread in [2.0, 3.0, 3.0, 4.0, 6.0] { offers.push(("m{at}", spread * rng.normal())) }
-      average_loss += (offers.sum(offer => offer.1) / 5.0).powi(2)
-      blend_loss += play(edit panel, offers, 0.0).powi(2)
-    }
-  }
+  blend = mean_squared_error(50, (edit rng) => blend_misses(unequal_rounds(edit rng), 0.0))
+  average =
+    mean_squared_error(50, (edit rng) => unequal_rounds(edit rng).map(offers => average_of(offers)))
+  expect blend.is_near(3.7, 0.1) and average.is_near(3.0, 0.1)
+}
 
-  expect (blend_loss / F64(runs * rounds)).is_near(3.7, 0.1)
-  expect (average_loss / F64(runs * rounds)).is_near(3.0, 0.1)
+fn rounds_with_average(edit rng: random.Rng) -> List<List<(Text, F64)>> {
+  List.filled_by(1000, _ => {
+    offers = List.filled_by(5, at => ("m{at}", 100.0 + 3.0 * rng.normal()))
+    offers + [("average", average_of(offers))]
+  })
 }
 
 // README.md gives this figure too.
 test "offering the plain average as one more predictor nearly closes the gap to it" {
-  var total = 0.0
-  for seed in 0..50 {
-    var panel = Panel.new(), rng = random.new(u64(seed))
-    for _ in 0..1000 {
-      offers = List.filled_by(5, at => ("m{at}", 100.0 + 3.0 * rng.normal()))
-      _ = play(edit panel, offers + [("average", offers.sum(offer => offer.1) / 5.0)], 100.0)
-    }
-
-    total += panel.report().blend_loss
-  }
-
-  expect total / (50.0 * 1000.0) < 2.0
+  error = mean_squared_error(50, (edit rng) => blend_misses(rounds_with_average(edit rng), 100.0))
+  expect error < 2.0
 }
 
 test "predictors that take turns at winning don't lure the blend into chasing them" {

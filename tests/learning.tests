@@ -1,5 +1,5 @@
 // How the weights move, as a user sees it.
-import ../helpers { Span, offer, play, weight }
+import ../helpers { Span, offer, play, share_of, weight }
 import ../panel { Loss, Panel }
 
 // Three members that take turns at being right, so that the rate is finite and no weight is tiny.
@@ -19,7 +19,7 @@ test "weight goes to the predictor that has been right" {
   }
 
   expect weight(panel, "right") > 0.99
-  expect offer(edit panel, [("wrong", 0.0), ("right", 1.0)]).blend > 0.99
+  expect share_of(panel, "right", ["wrong"]) > 0.99
 }
 
 test "an abstainer keeps its weight and its tally" {
@@ -72,7 +72,7 @@ test "members that are far behind an absent leader are still told apart" {
   }
 
   for _ in 0..300 { _ = play(edit panel, [("a", 1.0), ("b", 2.0)], 2.0) }
-  expect offer(edit panel, [("a", 0.0), ("b", 1.0)]).blend > 0.99
+  expect share_of(panel, "b", ["a"]) > 0.99
 }
 
 test "a broken predictor stays out of the blend when the leader abstains" {
@@ -115,8 +115,7 @@ test "of two predictors, the one that always lost more counts for less" (
 
     // Once it counts for nothing in the whole panel, it counts for next to nothing in the pair.
     bound = if weight(panel, "worse") < 1e-12 { 0.001 } else { 0.5 }
-    pair = offer(edit panel, [("better", 0.0), ("worse", 1.0)])
-    expect pair.blend < bound
+    expect share_of(panel, "worse", ["better"]) < bound
   }
 }
 
@@ -129,7 +128,7 @@ test "the one that always lost more isn't believed sooner for having been doubte
     _ = play(edit panel, [("other", other), ("better", better[at]), ("worse", worse[at])], 0.0)
   }
 
-  expect offer(edit panel, [("better", 0.0), ("worse", 1.0)]).blend < 0.001
+  expect share_of(panel, "worse", ["better"]) < 0.001
 }
 
 test "a truth that comes late teaches the same as one that comes at once" {

@@ -1,7 +1,6 @@
 // Compares a Panel with plain versions of its bookkeeping and of its arithmetic.
-import json
 import random
-import ../helpers { Name, offer, play, weight }
+import ../helpers { Name, play, restored, share_of, weight }
 import ../panel { Horizon, Loss, Member, Panel, Tally }
 
 // With few values, steps often tie. The last two values are refused.
@@ -84,7 +83,7 @@ test "any calls agree with a plain history" (loss: Loss, horizon: Horizon, steps
       }
     }
 
-    expect json.decode<Panel>(json.encode(panel)) == panel
+    expect restored(panel) == panel
     report = panel.report()
     expect report.rounds_scored == scored.size
     expect panel.open_rounds().size == history.count(round => round.is_open)
@@ -136,11 +135,8 @@ fn expect_abstainers_uncharged(before: Panel, after: Panel, predictions: Map<Tex
 
 // A member's weight in the report is its share of a round in which everyone predicts.
 fn expect_weights_are_shares(panel: Panel, members: [Member]) {
-  for member in members {
-    var trial = copy panel
-    offers = members.map(other => (other.name, if other.name == member.name { 1.0 } else { 0.0 }))
-    expect offer(edit trial, offers).blend == member.weight
-  }
+  names = members.map(member => member.name)
+  for member in members { expect share_of(panel, member.name, names) == member.weight }
 }
 
 // The method as README.md gives it, in one piece. Plain weights would underflow between rounds, so

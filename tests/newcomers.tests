@@ -1,5 +1,5 @@
 // Whether a newcomer can be tried out without upsetting the members.
-import ../helpers { Name, Span, offer, play, weight }
+import ../helpers { Name, Span, names_in, offer, play, share_of, weight }
 import ../panel { Loss, Panel }
 
 test "a wild newcomer spoils neither its first blend nor its second" {
@@ -66,12 +66,11 @@ fn led_by_a(loss: Loss) -> Panel {
 
 test "a newcomer that's scored alone doesn't take a retired leader's place" {
   var panel = led_by_a(each(Loss.all))
-  pair: List<(Text, F64)> = [("b", 0.0), ("c", 1.0)]
-  before = offer(edit panel, pair).blend
+  before = share_of(panel, "c", ["b"])
   panel.retire("a")
   _ = play(edit panel, [("n", 130.0)], 100.0)
   expect weight(panel, "n").is_near(1.0 / 3.0, 1e-12)
-  expect offer(edit panel, pair).blend == before
+  expect share_of(panel, "c", ["b"]) == before
   expect offer(edit panel, [("b", 105.0), ("c", 94.0), ("n", 130.0)]).blend < 113.4
 }
 
@@ -126,8 +125,8 @@ test "the members go on exactly as they would have without the newcomers" (
 
     for one in Name.all {
       for other in Name.all {
-        pair: List<(Text, F64)> = [(copy one.name, 0.0), (copy other.name, 1.0)]
-        expect offer(edit tried, pair).blend == offer(edit untried, pair).blend
+        rival: List<Text> = [other.name]
+        expect share_of(tried, one.name, rival) == share_of(untried, one.name, rival)
       }
     }
   }
@@ -145,8 +144,8 @@ test "a newcomer starts with the members' mean weight at most, and far less if i
     sizes = members.map(((_, value)) => value.abs())
     for (name, value) in trial.newcomer_offers(round) {
       // This is its weight over the members' total, however far behind they all are.
-      share = offer(edit panel, members.map(((member, _)) => (copy member, 0.0)) + [(name, 1.0)])
-      over_mean = F64(members.size) * share.blend / (1.0 - share.blend)
+      share = share_of(panel, name, names_in(members))
+      over_mean = F64(members.size) * share / (1.0 - share)
       expect over_mean <= 1.0 + 1e-6
       if sizes.all(size => value.abs() <= size) { expect over_mean.is_near(1.0, 1e-6) }
       if sizes.all(size => value.abs() > 9.0 * size) { expect over_mean < 0.001 }

@@ -1,6 +1,6 @@
 // Whether a bad record outlasts a lucky round, and no more than that.
 import random
-import ../helpers { Exponent, Miss, Span, offer, play, weight }
+import ../helpers { Exponent, Miss, Span, mean_squared_error, offer, play, share_of, weight }
 import ../panel { Loss, Panel }
 
 fn play_trio(edit panel: Panel, wild: F64, rounds: Int) {
@@ -62,23 +62,22 @@ test "one glitch in a round alone isn't a bad record" {
   expect blend_after_lone_rounds(each(Loss.all), predictions) < 100.1
 }
 
-// The second predictor's mean squared error is 25.
-test "the runner-up has the weekends that the leader takes off" {
-  var total = 0.0, days = 0.0
-  for seed in 0..50 {
-    var panel = Panel.new(), rng = random.new(u64(seed))
-    for round in 0..1400 {
-      is_weekend = round % 7 >= 5
-      var offers = [5.0, 1000.0].map(noise => ("noise {noise}", 100.0 + noise * rng.normal()))
-      if not is_weekend { offers.push(("leader", 100.0 + rng.normal())) }
-      miss = play(edit panel, offers, 100.0) - 100.0
-      if round < 100 or not is_weekend { continue }
-      total += miss * miss
-      days += 1.0
-    }
+fn weekend_misses(edit rng: random.Rng) -> List<F64> {
+  var panel = Panel.new(), misses = List<F64>()
+  for round in 0..1400 {
+    is_weekend = round % 7 >= 5
+    var offers = [5.0, 1000.0].map(noise => ("noise {noise}", 100.0 + noise * rng.normal()))
+    if not is_weekend { offers.push(("leader", 100.0 + rng.normal())) }
+    miss = play(edit panel, offers, 100.0) - 100.0
+    if round >= 100 and is_weekend { misses.push(miss) }
   }
 
-  expect total / days < 50.0
+  misses
+}
+
+// The second predictor's mean squared error is 25.
+test "the runner-up has the weekends that the leader takes off" {
+  expect mean_squared_error(50, weekend_misses) < 50.0
 }
 
 type Wildness = Int where 1 <= it <= 30
@@ -99,10 +98,7 @@ fn Trio.play(self, edit panel: Panel, away: Away, wild_miss: F64) {
 }
 
 // Returns the wild predictor's share of a round with just this rival.
-fn wild_share(panel: Panel, rival: Away) -> F64 {
-  var trial = copy panel
-  offer(edit trial, [(copy rival.name, 0.0), ("wild", 1.0)]).blend
-}
+fn wild_share(panel: Panel, rival: Away) -> F64 { share_of(panel, "wild", [copy rival.name]) }
 
 test "no lucky round puts a far worse predictor ahead of another, whoever is away" (
   loss: Loss,

@@ -1,6 +1,6 @@
 // Whether learning resumes after a run of huge losses, when some predictors are broken too.
 import random
-import ../helpers { play, weight }
+import ../helpers { mean_squared_error, play, weight }
 import ../panel { Loss, Panel }
 
 // The truth is near 100. From round 101 it's reported 1000 times too large, for `wrong_rounds`.
@@ -38,28 +38,26 @@ fn miss_in(
 }
 
 // Returns the blend's mean squared error over these rounds, in several runs.
-fn mean_squared_error(mishap: Mishap, loss: Loss, first: Int, last: Int) -> F64 {
-  runs = 5
-  var total = 0.0
-  for seed in 0..runs {
-    var panel = Panel.new(loss), rng = random.new(u64(seed))
+fn error_between(mishap: Mishap, loss: Loss, first: Int, last: Int) -> F64 {
+  mean_squared_error(5, (edit rng) => {
+    var panel = Panel.new(loss), misses = List<F64>()
     for round in 1..=last {
       miss = miss_in(round, mishap, 0, edit panel, edit rng)
-      if round >= first { total += miss * miss }
+      if round >= first { misses.push(miss) }
     }
-  }
 
-  total / F64(runs * (last - first + 1))
+    misses
+  })
 }
 
 // The best predictor's is 1, and a plain average of the five sound ones gets about 4.
 test "the blend is as good as its best predictor again within a horizon" {
-  expect mean_squared_error(mishaps[each(0..mishaps.size)], each(Loss.all), 201, 300) < 1.2
+  expect error_between(mishaps[each(0..mishaps.size)], each(Loss.all), 201, 300) < 1.2
 }
 
 test "two wrong truths are forgotten in half a horizon, though a predictor is stuck at 0" {
   mishap = Mishap { wrong_rounds: 2, stuck_at: [0.0] }
-  expect mean_squared_error(mishap, each(Loss.all), 151, 200) < 1.3
+  expect error_between(mishap, each(Loss.all), 151, 200) < 1.3
 }
 
 test "a predictor that became the best during the mishap takes the lead" {

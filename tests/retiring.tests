@@ -1,7 +1,9 @@
 // Whether a retired member is forgotten, and nothing else is.
 import json
 import random
-import ../helpers { after_four_rounds, level_rows, member_names, next_bounds, offer, play, weight }
+import ../helpers {
+  after_four_rounds, level_rows, member_names, next_bounds, offer, play, restored, share_of, weight,
+}
 import ../panel { Forecast, Loss, Panel, Report, Tally }
 
 const trio: List<(Text, F64)> = [("a", 97.0), ("b", 103.0), ("c", 103.0)]
@@ -98,7 +100,7 @@ test "a rebuilt predictor doesn't inherit its name's bad record, even through a 
   var panel = Panel.new()
   for _ in 0..10 { _ = play(edit panel, [("a", 101.0), ("b", 1100.0)], 100.0) }
   panel.retire("b")
-  panel = json.decode<Panel>(json.encode(panel))
+  panel = restored(panel)
   expect member_names(panel) == ["a"]
 
   var twin = copy panel
@@ -115,7 +117,7 @@ test "a panel whose members are all retired keeps its totals, is saved, and carr
   before = panel.report()
   for name in ["d", "a", "b", "c"] {
     panel.retire(name)
-    expect json.decode<Panel>(json.encode(panel)) == panel
+    expect restored(panel) == panel
   }
 
   expect panel.report() == Report { ..before, members: [] }
@@ -127,7 +129,7 @@ test "a round that was open is scored against its recorded blend, and brings nob
   var panel = after_two_rounds()
   forecast = offer(edit panel, trio)
   panel.retire("b")
-  if each(false, true) { panel = json.decode<Panel>(json.encode(panel)) }
+  if each(false, true) { panel = restored(panel) }
   expect panel.recorded(3)?.predictions == Map.of_pairs(trio)
   expect panel.recorded(3)?.blend == forecast.blend
   panel.score(3, 100.0)
@@ -154,7 +156,7 @@ test "a round whose predictors were all retired is still counted, judged and rem
   twin.score(5, 250.0)
   expect panel.report() == Report { ..twin.report(), members: [] }
   expect next_bounds(panel, [("z", 0.0)]) == next_bounds(twin, [("z", 0.0)])
-  expect json.decode<Panel>(json.encode(panel)) == panel
+  expect restored(panel) == panel
 }
 
 test "a newcomer that was on trial beside only a retired member starts as one beside none does" {
@@ -204,14 +206,9 @@ test "weights go on exactly as if the retired had stopped, and new names had tak
     for round in panel.open_rounds() { panel.score(round, 0.0) }
     for round in twin.open_rounds() { twin.score(round, 0.0) }
 
-    members = panel.report().members
-    for member in members {
-      var trial = copy twin
-      probe = members.map(other => {
-        (copy aliases[other.name], if other.name == member.name { 1.0 } else { 0.0 })
-      })
-
-      expect offer(edit trial, probe).blend == member.weight
+    twins_names = member_names(panel).map(name => copy aliases[name])
+    for member in panel.report().members {
+      expect share_of(twin, aliases[member.name], twins_names) == member.weight
       expect twin.tally(aliases[member.name]).loss == member.tally.loss
     }
   }

@@ -1,6 +1,6 @@
 // Whether a saved copy keeps all that goes into bounds, and is refused if that's damaged.
 import json
-import ../helpers { after_four_rounds, level_rows, next_bounds, offer, pairs, play }
+import ../helpers { after_four_rounds, level_rows, next_bounds, offer, pairs, play, restored }
 import ../panel { Panel }
 
 test "a copy keeps its levels, and is refused if they're bad" {
@@ -70,7 +70,7 @@ test "an older copy has no levels or memory, and its open round is scored but no
   var panel = json.decode<Panel>(without_bounds)
   expect panel.levels() == [] and panel.scale() == :plain
   panel.set_levels([50])
-  if each(false, true) { panel = json.decode<Panel>(json.encode(panel)) }
+  if each(false, true) { panel = restored(panel) }
   panel.score(5, 150.0)
   expect panel.tally("a").rounds == 5 and panel.tally("a").loss == 2613.0
   expect offer(edit panel, [("a", 100.0)]).bounds == []
@@ -84,7 +84,7 @@ test "a miss that's too many times its blend for a float is saved, and gives the
   panel.set_levels([50], :relative)
   expect panel.set_levels(each([0], [100], [90, 90])) fails _
   _ = play(edit panel, [("a", 1e-300)], edge)
-  panel = json.decode<Panel>(json.encode(panel))
+  panel = restored(panel)
   expect next_bounds(panel, [("a", 5.0)]) == [(50, edge)]
   expect next_bounds(panel, [("a", 0.0)]) == []
   panel.set_levels([])
@@ -95,7 +95,7 @@ test "a round is judged by the bounds that it was given, after new levels and a 
   var panel = after_four_rounds([80, 20, 50])
   for _ in 5..=6 { _ = offer(edit panel, [("a", 200.0)]) }
   panel.set_levels([60])
-  panel = json.decode<Panel>(json.encode(panel))
+  panel = restored(panel)
   for round in 5..=6 {
     expect pairs((panel.recorded(round) else never).bounds)
       == [(20, 198.0), (50, 203.0), (80, 210.0)]

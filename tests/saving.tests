@@ -1,5 +1,7 @@
 import json
-import ../helpers { Name, after_four_rounds, level_rows, member_names, offer, play, weight }
+import ../helpers {
+  Name, after_four_rounds, level_rows, member_names, offer, play, restored, weight,
+}
 import ../panel { Loss, Panel, Scale, Tally }
 
 // Round 1 is still open, and rounds 2 to 21 are scored.
@@ -15,13 +17,13 @@ fn busy_panel() -> Panel {
 
 test "a restored panel carries on exactly as the original does" {
   var original = busy_panel()
-  var restored = json.decode<Panel>(json.encode(original))
-  expect restored.score(2, 0.0) fails :already_closed(2)
+  var resumed = restored(original)
+  expect resumed.score(2, 0.0) fails :already_closed(2)
   original.score(1, 2.0)
-  restored.score(1, 2.0)
-  expect restored.report() == original.report()
+  resumed.score(1, 2.0)
+  expect resumed.report() == original.report()
   next: List<(Text, F64)> = [("a", 3.0), ("b", 9.0), ("c", 4.0)]
-  expect offer(edit restored, next) == offer(edit original, next)
+  expect offer(edit resumed, next) == offer(edit original, next)
 }
 
 test "a damaged copy is refused" {
@@ -72,7 +74,7 @@ test "a bad record outlasts an upgrade, and a later save" {
   var panel = json.decode<Panel>(without_records)
   for wild in List.filled(each(0, 1, 2, 10), 1100.0) + [104.0] {
     _ = play(edit panel, [("leader", 101.0), ("close", 105.0), ("wild", wild)], 100.0)
-    panel = json.decode<Panel>(json.encode(panel))
+    panel = restored(panel)
   }
 
   expect offer(edit panel, [("close", 105.0), ("wild", 1100.0)]).blend < 106.0
@@ -224,23 +226,22 @@ fn with_numbers(saved: Str, edits: [(Int, Text)]) -> Text {
 
 // Plays rounds with large and small losses and then retires everyone, with a save after each.
 fn expect_to_work(take panel: Panel) {
-  var restored = panel
-  for round in restored.open_rounds() { restored.score(round, 1e100) }
+  for round in panel.open_rounds() { panel.score(round, 1e100) }
   for truth in [0.0, 1.0, -1e100, 1e100, 3.0] {
-    if restored.rounds_opened == Int.max_value() {
-      expect offer(edit restored, [("a", 1.0)]) fails :out_of_rounds
+    if panel.rounds_opened == Int.max_value() {
+      expect offer(edit panel, [("a", 1.0)]) fails :out_of_rounds
       return
     }
 
-    blend = play(edit restored, [("a", 1.0), ("b", truth / 2.0), ("c", 2.0)], truth)
+    blend = play(edit panel, [("a", 1.0), ("b", truth / 2.0), ("c", 2.0)], truth)
     expect min(truth / 2.0, 1.0) <= blend <= max(truth / 2.0, 2.0)
-    expect restored.report().members.sum(member => member.weight).is_near(1.0, 1e-12)
-    expect json.decode<Panel>(json.encode(restored)) == restored
+    expect panel.report().members.sum(member => member.weight).is_near(1.0, 1e-12)
+    expect restored(panel) == panel
   }
 
-  for member in restored.report().members {
-    restored.retire(member.name)
-    expect json.decode<Panel>(json.encode(restored)) == restored
+  for member in panel.report().members {
+    panel.retire(member.name)
+    expect restored(panel) == panel
   }
 }
 
@@ -277,7 +278,7 @@ test "a copy with bounds is refused or works, with any one number damaged" {
   expect with_numbers(saved, [(count - 1, "7")]) != saved
   expect with_numbers(saved, [(count, "7")]) == saved
   damaged = with_numbers(saved, [(each(0..count), each(extremes))])
-  if json.try_decode<Panel>(damaged) is some(restored) { expect_to_work(restored) }
+  if json.try_decode<Panel>(damaged) is some(accepted) { expect_to_work(accepted) }
 }
 
 test "a panel that has used every round number refuses to open another" {
@@ -319,7 +320,7 @@ test "a copy's totals may reach what its tallies add up to, and go no further" (
   var panel = Panel.new(loss)
   for (one, other, index) in rounds {
     _ = play(edit panel, [(copy one.name, sizes[index]), (copy other.name, sizes[index])], 0.0)
-    expect json.decode<Panel>(json.encode(panel)) == panel
+    expect restored(panel) == panel
     members = panel.report().members
     most_rounds = members.sum(member => member.tally.rounds)
     most_loss = members.sum(member => member.tally.blend_loss)
@@ -336,7 +337,7 @@ test "a copy is restored though every round's rounding went the same way" {
   var panel = Panel.new(:absolute)
   _ = play(edit panel, [("a", first)], 0.0)
   for _ in 0..100_000 { _ = play(edit panel, [("b", small)], 0.0) }
-  expect json.decode<Panel>(json.encode(panel)) == panel
+  expect restored(panel) == panel
 }
 
 test "a copy's totals may reach what its members and the retired account for, and go no further" {
@@ -380,7 +381,7 @@ test "a copy whose total loss is only just accounted for can still be saved afte
   expect json.try_decode<Panel>(with_totals(panel, 5, most + F64.epsilon())) is none
   panel = json.decode<Panel>(with_totals(panel, 5, most))
   for member in panel.report().members { panel.retire(member.name) }
-  expect json.decode<Panel>(json.encode(panel)) == panel
+  expect restored(panel) == panel
 }
 
 test "a member is retired from a round that an older release opened" {

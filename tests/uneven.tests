@@ -1,6 +1,6 @@
 // Whether the best predictor leads when some rounds are far harder, and not everyone is in those.
 import random
-import ../helpers { offer, play }
+import ../helpers { mean_squared_error, names_in, noisy, play, share_of }
 import ../panel { Loss, Panel }
 
 // Returns the highest weekday blend from week 11 on.
@@ -26,40 +26,35 @@ test "nor do they if the poor ones never meet the good ones" {
   expect worst_weekday(each(Loss.all), 200, good, poor) < 101.5
 }
 
-// The truth is 0. The predictors are named by their places.
-fn noisy(noises: [F64], edit rng: random.Rng) -> List<(Text, F64)> {
-  List.filled_by(noises.size, at => ("m{at}", noises[at] * rng.normal()))
+fn noisy_weekday_misses(edit rng: random.Rng) -> List<F64> {
+  var panel = Panel.new(), misses = List<F64>()
+  for round in 0..1400 {
+    is_weekday = round % 7 < 5
+    noises: List<F64> = if is_weekday { [1000.0, 1000.0, 1.0] } else { [1000.0, 1000.0] }
+    miss = play(edit panel, noisy(noises, edit rng), 0.0)
+    if round >= 100 and is_weekday { misses.push(miss) }
+  }
+
+  misses
 }
 
 test "nor do they if everyone is noisy" {
-  var total = 0.0, days = 0.0
-  for seed in 0..10 {
-    var panel = Panel.new(), rng = random.new(u64(seed))
-    for round in 0..1400 {
-      is_weekday = round % 7 < 5
-      noises: List<F64> = if is_weekday { [1000.0, 1000.0, 1.0] } else { [1000.0, 1000.0] }
-      miss = play(edit panel, noisy(noises, edit rng), 0.0)
-      if round < 100 or not is_weekday { continue }
-      total += miss * miss
-      days += 1.0
-    }
-  }
-
-  expect total / days < 1.5
+  expect mean_squared_error(10, noisy_weekday_misses) < 1.5
 }
 
 test "a far better predictor that comes once a week doesn't unsettle the other days" {
   visitor = each(0.3, 0.03, 0.0)
-  var total = 0.0
-  for seed in 0..50 {
-    var panel = Panel.new(), rng = random.new(u64(seed))
+  error = mean_squared_error(50, (edit rng) => {
+    var panel = Panel.new(), misses = List<F64>()
     for round in 0..1400 {
       noises: List<F64> = if round % 7 == 0 { [2.0, 3.0, visitor] } else { [2.0, 3.0] }
-      total += play(edit panel, noisy(noises, edit rng), 0.0).powi(2)
+      misses.push(play(edit panel, noisy(noises, edit rng), 0.0))
     }
-  }
 
-  expect total / (50.0 * 1400.0) < 3.4
+    misses
+  })
+
+  expect error < 3.4
 }
 
 test "the best predictor leads the small jobs, though it also takes large ones" {
@@ -124,8 +119,7 @@ fn expect_best_to_lead(loss: Loss, jobs: [Job]) {
   for turn in 0..200 {
     for job in jobs {
       if turn >= 150 and job.best != :away {
-        probe = job.offers().map(((name, _)) => (copy name, if name == "best" { 1.0 } else { 0.0 }))
-        expect offer(edit panel, probe).blend > if meets_all { 0.9 } else { 0.5 }
+        expect share_of(panel, "best", names_in(job.offers())) > if meets_all { 0.9 } else { 0.5 }
       }
 
       _ = play(edit panel, job.offers(), 0.0)
@@ -183,5 +177,5 @@ test "winning any number of harder rounds doesn't let a wild predictor's lucky r
   }
 
   _ = play(edit panel, sound + [("wild", 0.0)], 0.0)
-  expect offer(edit panel, [("close", 0.0), ("wild", 1.0)]).blend < 0.5
+  expect share_of(panel, "wild", ["close"]) < 0.5
 }
