@@ -1,6 +1,6 @@
 import json
 import random
-import ./panel { Bound, Forecast, Panel, Refusal }
+import ./panel { Bound, Forecast, Loss, Panel, Refusal }
 
 // With few names, generated rounds often overlap.
 pub type Name = ann | bo | cy | di
@@ -61,6 +61,16 @@ pub fn pairs(bounds: [Bound]) -> List<(Int, F64)> {
 pub fn next_bounds(panel: Panel, take predictions: List<(Text, F64)>) -> List<(Int, F64)> {
   var trial = copy panel
   pairs(offer(edit trial, predictions).bounds)
+}
+
+// Three members that take turns at being right, so that the rate is finite and no weight is tiny.
+pub fn seasoned(loss: Loss = :squared) -> Panel {
+  var panel = Panel.new(loss)
+  for round in 0..30 {
+    _ = play(edit panel, [("a", 0.0), ("b", 4.0), ("c", 9.0)], [0.0, 9.0, 1.0, 5.0, 8.0][round % 5])
+  }
+
+  panel
 }
 
 // Returns a panel that has missed by 3, -2, 10 and 0, with these levels throughout.

@@ -2,6 +2,37 @@
 import ../helpers { Exponent, Miss, Name, offer, play, share_of }
 import ../panel { Loss, Panel }
 
+test "members that are far behind an absent leader are still told apart" {
+  var panel = Panel.new()
+  for _ in 0..50 {
+    _ = play(edit panel, [("leader", 0.0), ("a", 1e100), ("b", 1e100)], 0.0)
+  }
+
+  for _ in 0..300 { _ = play(edit panel, [("a", 1.0), ("b", 2.0)], 2.0) }
+  expect share_of(panel, "b", ["a"]) > 0.99
+}
+
+test "a broken predictor stays out of the blend when the leader abstains" {
+  var panel = Panel.new(each(Loss.all))
+  for _ in 0..1000 {
+    _ = play(edit panel, [("leader", 100.0), ("close", 101.0), ("broken", 1e6)], 100.0)
+  }
+
+  expect offer(edit panel, [("close", 101.0), ("broken", 1e6)]).blend == 101.0
+}
+
+test "members that fell far behind in different rounds are ranked by how much they lost" {
+  var panel = Panel.new(each(Loss.all))
+
+  // The rate is infinite in the first round, and finite once the lead has changed hands.
+  _ = play(edit panel, [("a", 100.0), ("b", 102.0), ("survey", 101.0), ("broken", 1e6)], 100.0)
+  for truth in [102.0, 100.0, 102.0, 100.0] {
+    _ = play(edit panel, [("a", 100.0), ("b", 102.0), ("broken", 1e6)], truth)
+  }
+
+  expect offer(edit panel, [("survey", 101.0), ("broken", 1e6)]).blend == 101.0
+}
+
 test "losing a round that a wild predictor sat out doesn't put a sound one behind it" {
   (loss, leader) = each((Loss.squared, 100.1), (Loss.absolute, 100.001))
   var panel = Panel.new(loss)

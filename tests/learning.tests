@@ -1,16 +1,6 @@
 // How the weights move, as a user sees it.
-import ../helpers { Span, offer, play, share_of, weight }
+import ../helpers { Span, offer, play, seasoned, share_of, weight }
 import ../panel { Loss, Panel }
-
-// Three members that take turns at being right, so that the rate is finite and no weight is tiny.
-fn seasoned(loss: Loss = :squared) -> Panel {
-  var panel = Panel.new(loss)
-  for round in 0..30 {
-    _ = play(edit panel, [("a", 0.0), ("b", 4.0), ("c", 9.0)], [0.0, 9.0, 1.0, 5.0, 8.0][round % 5])
-  }
-
-  panel
-}
 
 test "weight goes to the predictor that has been right" {
   var panel = Panel.new(each(Loss.all))
@@ -31,25 +21,6 @@ test "an abstainer keeps its weight and its tally" {
   expect weight(panel, "b") < weight(before, "b") / 100.0
 }
 
-test "a newcomer takes a part of an abstainer's weight only if it does well" {
-  (truth, left) = each((0.0, 1.0 / 2.0), (5.0, 1.0 / 3.0), (10.0, 1.0 / 3.0))
-  var panel = Panel.new()
-  _ = play(edit panel, [("a", 1.0), ("b", 1.0)], 1.0)
-  _ = play(edit panel, [("a", 0.0), ("new", 10.0)], truth)
-  expect weight(panel, "b").is_near(left, 1e-12)
-}
-
-test "a newcomer has no share beside members, whoever abstains" {
-  var panel = seasoned()
-  for _ in 0..200 {
-    _ = play(edit panel, [("a", 1.0), ("b", 50.0), ("c", 90.0)], 1.0)
-  }
-
-  expect offer(edit panel, [("a", 0.0), ("b", 0.0), ("new", 3.0)]).blend == 0.0
-  expect offer(edit panel, [("b", 0.0), ("c", 0.0), ("new", 3.0)]).blend == 0.0
-  expect offer(edit panel, [("new", 0.0), ("newer", 3.0)]).blend == 1.5
-}
-
 test "a tie or a lone predictor moves no weight" {
   var panel = seasoned()
   before = panel.report().members.map(member => member.weight)
@@ -63,37 +34,6 @@ test "a miss that's too small to square is a tie only under squared loss" {
   var panel = Panel.new(loss)
   _ = play(edit panel, [("a", 1e-170), ("b", 0.0)], 0.0)
   expect weight(panel, "b") == share and weight(panel, "a") == 1.0 - share
-}
-
-test "members that are far behind an absent leader are still told apart" {
-  var panel = Panel.new()
-  for _ in 0..50 {
-    _ = play(edit panel, [("leader", 0.0), ("a", 1e100), ("b", 1e100)], 0.0)
-  }
-
-  for _ in 0..300 { _ = play(edit panel, [("a", 1.0), ("b", 2.0)], 2.0) }
-  expect share_of(panel, "b", ["a"]) > 0.99
-}
-
-test "a broken predictor stays out of the blend when the leader abstains" {
-  var panel = Panel.new(each(Loss.all))
-  for _ in 0..1000 {
-    _ = play(edit panel, [("leader", 100.0), ("close", 101.0), ("broken", 1e6)], 100.0)
-  }
-
-  expect offer(edit panel, [("close", 101.0), ("broken", 1e6)]).blend == 101.0
-}
-
-test "members that fell far behind in different rounds are ranked by how much they lost" {
-  var panel = Panel.new(each(Loss.all))
-
-  // The rate is infinite in the first round, and finite once the lead has changed hands.
-  _ = play(edit panel, [("a", 100.0), ("b", 102.0), ("survey", 101.0), ("broken", 1e6)], 100.0)
-  for truth in [102.0, 100.0, 102.0, 100.0] {
-    _ = play(edit panel, [("a", 100.0), ("b", 102.0), ("broken", 1e6)], truth)
-  }
-
-  expect offer(edit panel, [("survey", 101.0), ("broken", 1e6)]).blend == 101.0
 }
 
 type WideMiss = Int where 0 <= it <= 1000
@@ -119,18 +59,6 @@ test "of two predictors, the one that always lost more counts for less" (
   }
 }
 
-test "the one that always lost more isn't believed sooner for having been doubted sooner" {
-  var panel = Panel.new(horizon: 1)
-  others = [3.0, 0.0, 3.0, 0.0, 0.0, 1.0, 0.0, 0.0, 0.0, 0.0]
-  better = [0.0, 0.0, 1.0, 1.0, 4.0, 0.0, 4.0, 0.0, 0.0, 0.0]
-  worse = [4.0, 4.0, 3.0, 3.0, 9.0, 1.0, 9.0, 1.0, 1.0, 1.0]
-  for at, other in others {
-    _ = play(edit panel, [("other", other), ("better", better[at]), ("worse", worse[at])], 0.0)
-  }
-
-  expect share_of(panel, "worse", ["better"]) < 0.001
-}
-
 test "a truth that comes late teaches the same as one that comes at once" {
   var prompt = seasoned(), late = seasoned()
   for n in 0..20 {
@@ -140,17 +68,6 @@ test "a truth that comes late teaches the same as one that comes at once" {
 
   for n, round in late.open_rounds() { late.score(round, F64(n % 9)) }
   for name in ["a", "b", "c"] { expect weight(late, name) == weight(prompt, name) }
-}
-
-test "one lucky round doesn't hand the blend to a useless predictor" {
-  var panel = Panel.new(each(Loss.all))
-  for round in 0..1000 {
-    sign = if round % 2 == 0 { 1.0 } else { -1.0 }
-    _ = play(edit panel, [("good", sign), ("useless", 1000.0 * sign)], 0.0)
-  }
-
-  _ = play(edit panel, [("good", 1.0), ("useless", 0.9)], 0.0)
-  expect weight(panel, "useless") < 0.01
 }
 
 test "a former leader recovers, however long it was wrong" {

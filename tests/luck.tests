@@ -3,6 +3,17 @@ import random
 import ../helpers { play, weight }
 import ../panel { Loss, Panel }
 
+test "one lucky round doesn't hand the blend to a useless predictor" {
+  var panel = Panel.new(each(Loss.all))
+  for round in 0..1000 {
+    sign = if round % 2 == 0 { 1.0 } else { -1.0 }
+    _ = play(edit panel, [("good", sign), ("useless", 1000.0 * sign)], 0.0)
+  }
+
+  _ = play(edit panel, [("good", 1.0), ("useless", 0.9)], 0.0)
+  expect weight(panel, "useless") < 0.01
+}
+
 // The best of each has a noise of 1. A twin hardly differs from it, so it's no rival.
 type Sound = alone | twins | rivals
 

@@ -1,5 +1,5 @@
 // Whether a newcomer can be tried out without upsetting the members.
-import ../helpers { Name, Span, names_in, offer, play, share_of, weight }
+import ../helpers { Name, Span, names_in, offer, play, seasoned, share_of, weight }
 import ../panel { Loss, Panel }
 
 test "a wild newcomer spoils neither its first blend nor its second" {
@@ -32,6 +32,25 @@ test "a trial in which everyone ties gives even a wild newcomer a full share" {
   _ = play(edit panel, [("a", 0.0), ("b", 0.0), ("n", 0.0)], 0.0)
   for name in ["a", "b", "n"] { expect weight(panel, name).is_near(1.0 / 3.0, 1e-12) }
   expect offer(edit panel, [("a", 99.0), ("b", 101.0), ("n", 1e6)]).blend.is_near(333_400.0, 1e-6)
+}
+
+test "a newcomer takes a part of an abstainer's weight only if it does well" {
+  (truth, left) = each((0.0, 1.0 / 2.0), (5.0, 1.0 / 3.0), (10.0, 1.0 / 3.0))
+  var panel = Panel.new()
+  _ = play(edit panel, [("a", 1.0), ("b", 1.0)], 1.0)
+  _ = play(edit panel, [("a", 0.0), ("new", 10.0)], truth)
+  expect weight(panel, "b").is_near(left, 1e-12)
+}
+
+test "a newcomer has no share beside members, whoever abstains" {
+  var panel = seasoned()
+  for _ in 0..200 {
+    _ = play(edit panel, [("a", 1.0), ("b", 50.0), ("c", 90.0)], 1.0)
+  }
+
+  expect offer(edit panel, [("a", 0.0), ("b", 0.0), ("new", 3.0)]).blend == 0.0
+  expect offer(edit panel, [("b", 0.0), ("c", 0.0), ("new", 3.0)]).blend == 0.0
+  expect offer(edit panel, [("new", 0.0), ("newer", 3.0)]).blend == 1.5
 }
 
 test "beating newcomers gains a member nothing on one that's away" {

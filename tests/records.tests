@@ -46,6 +46,18 @@ test "a wild predictor that has mended leads within twenty rounds, however wild 
   expect weight(panel, "wild") > 0.5
 }
 
+test "the one that always lost more isn't believed sooner for having been doubted sooner" {
+  var panel = Panel.new(horizon: 1)
+  others = [3.0, 0.0, 3.0, 0.0, 0.0, 1.0, 0.0, 0.0, 0.0, 0.0]
+  better = [0.0, 0.0, 1.0, 1.0, 4.0, 0.0, 4.0, 0.0, 0.0, 0.0]
+  worse = [4.0, 4.0, 3.0, 3.0, 9.0, 1.0, 9.0, 1.0, 1.0, 1.0]
+  for at, other in others {
+    _ = play(edit panel, [("other", other), ("better", better[at]), ("worse", worse[at])], 0.0)
+  }
+
+  expect share_of(panel, "worse", ["better"]) < 0.001
+}
+
 // After n has made these predictions alone, returns the blend that follows its first win.
 fn blend_after_lone_rounds(loss: Loss, predictions: [F64]) -> F64 {
   var panel = Panel.new(loss)
