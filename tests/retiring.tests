@@ -4,6 +4,7 @@ import random
 import ../helpers {
   after_four_rounds, level_rows, member_names, next_bounds, offer, play, restored, share_of, weight,
 }
+import ./old_copies { without_retiring }
 import ../panel { Forecast, Loss, Panel, Report, Tally }
 
 const trio: List<(Text, F64)> = [("a", 97.0), ("b", 103.0), ("c", 103.0)]
@@ -13,19 +14,6 @@ fn after_two_rounds() -> Panel {
   for _ in 0..2 { _ = play(edit panel, trio, 100.0) }
   panel
 }
-
-// The last release without retiring wrote this, after the two rounds.
-const without_retiring =
-  `{"loss":"squared","weights":{"tuner":{"horizon":100,"total_gap":0,"last_gap":0,"peak":0,`
-    + `"settled_gap":0,"quiet_rounds_left":0},"logs":{"a":0,"b":0,"c":0}},"rounds_opened":2,`
-    + `"pending":[],"rounds_scored":2,"blend_loss":1.9999999999999432,"tallies":{`
-    + `"a":{"rounds":2,"loss":18,"blend_loss":1.9999999999999432},`
-    + `"b":{"rounds":2,"loss":18,"blend_loss":1.9999999999999432},`
-    + `"c":{"rounds":2,"loss":18,"blend_loss":1.9999999999999432}},"records":{},`
-    + `"planner":{"levels":[],"scale":"plain","memory":{"rounds":[`
-    + `{"blend":100.99999999999999,"truth":100,"lineup":0},`
-    + `{"blend":100.99999999999999,"truth":100,"lineup":0}],`
-    + `"lineups":[["a","b","c"]]},"tallies":[]}}`
 
 fn expect_member(panel: Panel, name: Str, share: F64, tally: Tally) {
   expect weight(panel, name).is_near(share, 1e-12)

@@ -58,26 +58,6 @@ test "a copy is refused if a round's bounds are out of order or out of range" {
   expect json.decode<Panel>(saved.replace(sound, damaged)) fails json.Error { .. }
 }
 
-// The last release without bounds wrote this, after the four rounds and opening a fifth of a
-// at 100.
-const without_bounds =
-  `{"loss":"squared","weights":{"tuner":{"horizon":100,"total_gap":0,"last_gap":0,"peak":0,`
-    + `"settled_gap":0,"quiet_rounds_left":0},"logs":{"a":0}},"rounds_opened":5,`
-    + `"pending":[[5,{"predictions":{"a":100},"blend":100}]],"rounds_scored":4,"blend_loss":113,`
-    + `"tallies":{"a":{"rounds":4,"loss":113,"blend_loss":113}},"records":{}}`
-
-test "an older copy has no levels or memory, and its open round is scored but not remembered" {
-  var panel = json.decode<Panel>(without_bounds)
-  expect panel.levels() == [] and panel.scale() == :plain
-  panel.set_levels([50])
-  if each(false, true) { panel = restored(panel) }
-  panel.score(5, 150.0)
-  expect panel.tally("a").rounds == 5 and panel.tally("a").loss == 2613.0
-  expect offer(edit panel, [("a", 100.0)]).bounds == []
-  panel.score(6, 104.0)
-  expect next_bounds(panel, [("a", 100.0)]) == [(50, 104.0)]
-}
-
 test "a miss that's too many times its blend for a float is saved, and gives the furthest bound" {
   edge = each(1e100, -1e100)
   var panel = Panel.new()
