@@ -155,22 +155,25 @@ fn expect_to_work(take panel: Panel) {
   }
 }
 
-// How many numbers follow a name in `first_release`.
-const numbers = 18
-
-expect with_numbers(first_release, [(numbers - 1, "7")]) != first_release
-expect with_numbers(first_release, [(numbers, "7")]) == first_release
+// Whether `with_numbers` finds exactly this many numbers, so that a test can damage them all.
+fn has_numbers(saved: Str, count: Int) -> Bool {
+  with_numbers(saved, [(count - 1, "7")]) != saved and with_numbers(saved, [(count, "7")]) == saved
+}
 
 test "a copy with any one or two numbers damaged is refused, or works" {
-  first = each(0..numbers)
-  second = each(first..numbers)
+  count = 18
+  expect has_numbers(first_release, count)
+  first = each(0..count)
+  second = each(first..count)
   damaged = with_numbers(first_release, [(first, each(extremes)), (second, each(extremes))])
   if json.try_decode<Panel>(damaged) is some(panel) { expect_to_work(panel) }
 }
 
 test "a copy with records is refused or works, with any one number damaged or its records huge" {
   saved = json.encode(busy_panel())
-  damaged = with_numbers(saved, [(each(0..32), each(extremes))])
+  count = 94
+  expect has_numbers(saved, count)
+  damaged = with_numbers(saved, [(each(0..count), each(extremes))])
   (before, rest) = damaged.cut_text(`"losses":[`)
   (_, after) = (rest else never).cut(']')
   losses = List.filled(6, each(extremes)).join(",")
@@ -185,8 +188,7 @@ test "a copy with bounds is refused or works, with any one number damaged" {
   _ = offer(edit panel, [("a", 200.0)])
   saved = json.encode(panel)
   count = 39
-  expect with_numbers(saved, [(count - 1, "7")]) != saved
-  expect with_numbers(saved, [(count, "7")]) == saved
+  expect has_numbers(saved, count)
   damaged = with_numbers(saved, [(each(0..count), each(extremes))])
   if json.try_decode<Panel>(damaged) is some(accepted) { expect_to_work(accepted) }
 }
