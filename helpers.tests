@@ -97,3 +97,8 @@ pub fn member_names(panel: Panel) -> List<Text> {
 pub fn noisy(noises: [F64], edit rng: random.Rng) -> List<(Text, F64)> {
   List.filled_by(noises.size, at => ("m{at}", noises[at] * rng.normal()))
 }
+
+// The models' own version of `Loss.of`, so that a slip there can't change them too.
+pub fn cost(loss: Loss, miss: F64) -> F64 {
+  if loss == :squared { miss * miss } else { miss.abs() }
+}
