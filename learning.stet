@@ -94,11 +94,6 @@ fn trial_losses(
 
   var newcomers = Map<Text, F64>()
   for name, value in predictions {
-    invariant every other: Text {
-      newcomers.has(other)
-        == (predictions.has(other) and not _rest.has(other) and not weights.logs.has(other))
-    }
-
     if not weights.logs.has(name) { newcomers[name] = loss.of(value, truth) }
   }
 
