@@ -28,32 +28,34 @@ pub fn learn(
 
   names = weights.counted(predictions)
   losses = names.map(name => loss.of(predictions[name], truth))
-  if not names.any(name => weights.logs.has(name)) { weights.admit_untried(names) }
+  var logs = weights.starting_logs(names)
   records.start_missing(names, tallies)
 
   // A tie, or a round alone, says nothing about who is better.
   if losses.all(other => other == losses[0]) {
     records.note_tie(names, losses)
   } else {
-    reweigh(edit weights, edit records, names, losses, loss)
+    logs = reweigh(edit weights, edit records, names, logs, losses, loss)
   }
 
+  weights.set(names, logs)
   if names.size < predictions.size {
-    weights.admit_tried(trial_losses(weights, predictions, truth, loss), names, losses)
+    weights.admit(trial_losses(weights, predictions, truth, loss), names, losses)
   }
 }
 
-// Moves weight among the members of a round that wasn't a tie.
+// Returns the new weights for the members of a round that wasn't a tie. It also brings their
+// records, their forms and the rate up to date.
 fn reweigh(
   edit weights: Weights,
   edit records: Records,
   names: [Text],
+  logs: [F64],
   real_losses: [F64],
   loss: Loss,
-) {
-  require real_losses.size == names.size
+) -> List<F64> {
+  require logs.size == names.size, real_losses.size == names.size
 
-  logs = weights.logs_of(names)
   horizon = weights.tuner.horizon
 
   // 1. Discount luck. This never makes a tie, since a doubted member ends up behind a rival.
@@ -78,7 +80,7 @@ fn reweigh(
   win = winning.observe(edit weights.forms, names, losses, horizon)
   win.enforce(edit penalties, excesses, horizon, loss)
 
-  weights.set(names, weighting.shrink(shared, penalties, total_log))
+  weighting.shrink(shared, penalties, total_log)
 }
 
 // Returns the loss of each predictor that's on trial.

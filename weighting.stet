@@ -55,10 +55,8 @@ pub proof fn shares_ignore_others(a: Weights, b: Weights, names: [Text]) {
 }
 
 // Newcomers have no weights, and only count beside each other, so any one value for them all gives
-// a plain average. It isn't what they start with, which is set when they're admitted.
-pub fn Weights.logs_of(self, names: [Text]) -> List<F64> {
-  names.map(name => @logs.get(name) else 0.0)
-}
+// a plain average. It isn't the weight that they start with, which `starting_logs` gives.
+fn Weights.logs_of(self, names: [Text]) -> List<F64> { names.map(name => @logs.get(name) else 0.0) }
 
 pub fn Weights.set(edit self, names: [Text], logs: [F64]) {
   require logs.size == names.size
@@ -71,16 +69,17 @@ pub fn Weights.set(edit self, names: [Text], logs: [F64]) {
   for at, name in names { @logs[name] = logs[at] }
 }
 
-// Gives a weight to each newcomer in a round that had no member. That's the mean weight of the
-// panel's members, if it has any.
-pub fn Weights.admit_untried(edit self, newcomers: [Text]) {
-  start = if @logs.is_empty() { first_log } else { log_of_mean(@logs.map((_, log) => F64(log))) }
-  @set(newcomers, List.filled(newcomers.size, start))
+// Returns the weights that a round's members bring to its scoring. Newcomers beside no member each
+// start with the mean weight of the panel's members, if it has any.
+pub fn Weights.starting_logs(self, names: [Text]) -> List<F64> {
+  if @logs.is_empty() { return List.filled(names.size, first_log) }
+  if names.any(name => @logs.has(name)) { return @logs_of(names) }
+  List.filled(names.size, log_of_mean(@logs.map((_, log) => F64(log))))
 }
 
 // Gives a weight to each newcomer that was on trial beside these members. That's their mean weight,
 // shrunk if it lost more than their weighted mean loss.
-pub fn Weights.admit_tried(edit self, newcomers: Map<Text, F64>, members: [Text], losses: [F64]) {
+pub fn Weights.admit(edit self, newcomers: Map<Text, F64>, members: [Text], losses: [F64]) {
   require members.size == losses.size, members.size > 0
 
   claim every name: Text {
