@@ -230,17 +230,27 @@ fn shares_held(
   [held[0] / rounds[0], held[1] / rounds[1]]
 }
 
-fn is_weekend(round: Int) -> Bool { (round - 1) % 7 >= 5 }
-
-fn best_away_at_weekends(round: Int, edit rng: random.Rng) -> (List<(Text, F64)>, F64) {
-  noises: List<F64> = if is_weekend(round) { [5.0, 10.0] } else { [1.0, 5.0, 10.0] }
-  (noises.map(noise => ("noise {noise}", 100.0 + noise * rng.normal())), 100.0)
+// Returns how often the bound held on the best predictor's days off, and on the rest of the week.
+fn shares_held_with_days_off(days: Int) -> List<F64> {
+  shares_held(
+    :plain,
+    (round, edit rng) => {
+      noises: List<F64> = if is_day_off(round, days) { [5.0, 10.0] } else { [1.0, 5.0, 10.0] }
+      (noises.map(noise => ("noise {noise}", 100.0 + noise * rng.normal())), 100.0)
+    },
+    forecast => is_day_off(forecast.round, days),
+  )
 }
 
+fn is_day_off(round: Int, days: Int) -> Bool { (round - 1) % 7 >= 7 - days }
+
 test "a bound holds as often as it should, whether or not the best predictor is away" {
-  for share in shares_held(:plain, best_away_at_weekends, forecast => is_weekend(forecast.round)) {
-    expect 0.88 <= share <= 0.94
-  }
+  for share in shares_held_with_days_off(2) { expect 0.88 <= share <= 0.94 }
+}
+
+// README.md gives this as a limit.
+test "a bound holds too seldom for a poor lineup that never has 20 remembered rounds" {
+  expect shares_held_with_days_off(1)[0].is_near(0.63, 0.02)
 }
 
 fn jobs_of_all_sizes(_round: Int, edit rng: random.Rng) -> (List<(Text, F64)>, F64) {

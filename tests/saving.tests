@@ -302,3 +302,11 @@ test "a copy is refused if a round's retired predictor had no prediction in it" 
   damaged = json.encode(panel).replace(`"retired":["b"]`, `"retired":["c"]`)
   expect json.decode<Panel>(damaged) fails json.Error { .. }
 }
+
+// README.md gives this as a limit, with its remedy.
+test "a damaged key passes for one that an old copy lacks, unless the copy is read strictly" {
+  damaged = with_forms.replace(each(`"planner"`, `"retired"`), `"damaged"`)
+  expect json.decode<Panel>(damaged) != json.decode_strict<Panel>(with_forms)
+  expect json.decode_strict<Panel>(damaged) fails json.Error { .. }
+  expect json.decode_strict<Panel>(first_release) == json.decode<Panel>(first_release)
+}
