@@ -41,7 +41,6 @@ Learning
 
 Bounds
 - Setting levels without choosing a scale makes the bounds plain, even if they were relative before.
-- Lineups go by name, so once a retired name is a member again, the remembered rounds that it was in count toward its lineups' bounds.
 - A level that all the remembered misses are too few for has no bound, even if its round's lineup has 20 of them.
 - A remembered round with a blend of 0 still takes one of the 100 places when the bounds are relative.
 - A miss that's over about 1e308 times its blend counts as infinite for relative bounds, and so gives a bound of ±1e100.
